@@ -1,0 +1,18 @@
+// Hotels and walks that several test files use.
+import ./hotel { Diary, Door, Hotel, Picture, Room }
+
+pub fn hotel_of(rooms: [(Picture, Size, Size)]) -> Hotel {
+  Hotel { rooms: rooms.map(((picture, red, blue)) => Room { picture, red, blue }) }
+}
+
+// Red doors go round a ring of three rooms. Two of them have a sun, and look alike.
+pub fn ring() -> Hotel { hotel_of([(:sun, 1, 2), (:sun, 2, 0), (:moon, 0, 2)]) }
+
+// Reads a walk such as "rrb".
+pub fn doors(walk: Str) -> List<Door> {
+  walk.bytes.map(letter => if letter == 'r' { Door.red } else { Door.blue })
+}
+
+pub fn diaries_of(hotel: Hotel, walks: [Str]) -> List<Diary> {
+  walks.map(walk => hotel.diary(doors(walk)))
+}
