@@ -82,3 +82,16 @@ pub fn Hotel.is_every_door_used(self, diaries: [Diary]) -> Bool {
 
   true
 }
+
+// Whether `other` is this same map, with each room r called `names[r]`. The lobby keeps its name.
+pub fn Hotel.is_renamed_as(self, other: Hotel, names: [Size]) -> Bool {
+  if other.rooms.size != @rooms.size or names.size != @rooms.size { return false }
+  if names[lobby] != lobby { return false }
+  for at, room in @rooms {
+    if names[..at].has(names[at]) { return false }
+    renamed = Room { picture: room.picture, red: names[room.red], blue: names[room.blue] }
+    if other.rooms.get(names[at]) != renamed { return false }
+  }
+
+  true
+}
