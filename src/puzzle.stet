@@ -1,0 +1,50 @@
+// A finished puzzle. The only way to get one is through `Puzzle.of`, which checks it.
+import random
+import ./guests
+import ./hotel { Diary, Hotel, Room, lobby }
+import ./rivals { find_rival }
+import ./wiring { Scale, wire }
+
+// All that it takes to make the same puzzle again.
+pub data Recipe { scale: Scale, seed: u32 }
+
+pub type Puzzle { pub readonly answer: Hotel, pub readonly diaries: List<Diary> }
+
+// What a puzzler is told. The puzzle sheet is made from this, so it can't show the answer.
+pub data Clues { room_count: Size, diaries: List<Diary> }
+
+pub fn Puzzle.of(answer: Hotel, diaries: [Diary]) -> Puzzle? {
+  if not diaries.all(diary => answer.fits(diary)) { return none }
+  if not answer.is_every_door_used(diaries) { return none }
+  if find_rival(answer, diaries) is not none { return none }
+  Puzzle { answer, diaries }
+}
+
+pub fn Puzzle.clues(self) -> Clues { Clues { room_count: @answer.rooms.size, diaries: @diaries } }
+
+pub fn make(recipe: Recipe) -> Puzzle {
+  var rng = random.new(recipe.seed)
+  secret = wire(recipe.scale, edit rng)
+  var diaries = guests.gather(secret, edit rng)
+  guests.trim(secret, edit diaries)
+  diaries.sort_by(diary => diary.steps.size)
+
+  Puzzle.of(in_order_of_visits(secret, diaries), diaries)
+    else panic("the diaries pin the hotel down")
+}
+
+// Numbers the rooms in the order that the diaries first enter them, as a puzzler is likely to.
+fn in_order_of_visits(secret: Hotel, diaries: [Diary]) -> Hotel {
+  var order: List<Size> = [lobby]
+  for diary in diaries {
+    for room in secret.route(diary.doors()) { order.push_unique(room) }
+  }
+
+  names = List.filled_by(secret.rooms.size, room => order.find(room) else panic("a guest was here"))
+  rooms = order.map(at => {
+    room = secret.rooms[at]
+    Room { picture: room.picture, red: names[room.red], blue: names[room.blue] }
+  })
+
+  Hotel { rooms }
+}

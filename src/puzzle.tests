@@ -1,0 +1,45 @@
+import ./model
+import ./samples { diaries_of, hotel_of, ring }
+
+type SmallScale = Scale where it.rooms <= 7
+
+test "a puzzle's diaries are true, use every door, and meet the rooms in order" (
+  scale: SmallScale,
+  seed: u32,
+) {
+  puzzle = make(Recipe { scale, seed })
+  rooms = puzzle.answer.rooms
+  expect rooms.size == scale.rooms and model.fits(rooms, puzzle.diaries)
+
+  var used = Set<(Size, Bool)>(), newest = 0
+  for diary in puzzle.diaries {
+    var here: Size = 0
+    for step in diary.steps {
+      used.add((here, step.door == :red))
+      here = if step.door == :red { rooms[here].red } else { rooms[here].blue }
+      expect here <= newest + 1
+      newest = max(newest, here)
+    }
+  }
+
+  expect used.size == 2 * scale.rooms
+}
+
+test "by trying every map, a puzzle of four rooms has one answer" {
+  puzzle = make(Recipe { scale: Scale { rooms: 4, pictures: 2 }, seed: each(1, 2, 3) })
+  expect not model.has_rival(puzzle.answer, puzzle.diaries)
+}
+
+test "only a sound puzzle is accepted" {
+  enough = diaries_of(ring(), ["rrbrrr", "rbrr", "brr", "bb"])
+  expect Puzzle.of(ring(), enough) is not none
+  expect Puzzle.of(ring(), diaries_of(ring(), ["rrbr", "rbb"])) is none
+  expect Puzzle.of(ring(), []) is none
+
+  // No map fits a lie, so the answer has no rival, and must still be refused.
+  expect Puzzle.of(ring(), enough + [Diary { lobby_picture: :fish, steps: [] }]) is none
+
+  // Nor has one room a rival, even though a door is never used.
+  single = hotel_of([(:sun, 0, 0)])
+  expect Puzzle.of(single, diaries_of(single, ["r"])) is none
+}
