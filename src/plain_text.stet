@@ -1,0 +1,56 @@
+// The puzzle and its answer, as text for a terminal or an e-mail.
+import unicode
+import unicode/wrapping
+import ./hotel { Diary, Hotel }
+import ./puzzle { Clues, Puzzle, Recipe }
+import ./wording { guest_name, room_name }
+
+const page_width = 80.0
+const steps_per_line = 5
+const name_width = 9
+
+pub fn sheet(clues: Clues, recipe: Recipe) -> Text {
+  var text = "{wording.title}\n\n{paragraph(wording.instructions(clues.room_count))}\n"
+  for at, diary in clues.diaries { text += diary_lines(guest_name(at), diary) }
+  blanks: List<List<Text>> =
+    List.filled_by(clues.room_count, room => [room_name(room), "_____", "_____", "_____"])
+  text + "\n{map_table(blanks)}\n{paragraph(wording.numbering_tip)}\n{wording.imprint(recipe)}\n"
+}
+
+pub fn key(puzzle: Puzzle) -> Text {
+  answer = puzzle.answer
+  rows: List<List<Text>> = List.filled_by(answer.rooms.size, at => {
+    room = answer.rooms[at]
+    [room_name(at), room.picture.name, room_name(room.red), room_name(room.blue)]
+  })
+
+  var text = "Answer\n\n{map_table(rows)}\n"
+  for at, diary in puzzle.diaries { text += route_line(guest_name(at), answer, diary) }
+  text
+}
+
+fn paragraph(words: Str) -> Text {
+  wrapping.at_spaces(words, page_width, word => F64(word.size)).join("\n") + "\n"
+}
+
+fn diary_lines(guest: Str, diary: Diary) -> Text {
+  var text = guest.pad_end(name_width) + diary.lobby_picture.name
+  for at, step in diary.steps {
+    if at > 0 and at % steps_per_line == 0 {
+      text += "\n" + " ".repeat(name_width + diary.lobby_picture.name.size)
+    }
+
+    text += " -{step.door}-> {step.picture}"
+  }
+
+  text + "\n"
+}
+
+fn route_line(guest: Str, answer: Hotel, diary: Diary) -> Text {
+  guest.pad_end(name_width) + answer.route(diary.doors()).map(room_name).join(" ") + "\n"
+}
+
+fn map_table(rows: [List<Text>]) -> Text {
+  heading: List<Text> = ["Room", "Picture", "Red door to", "Blue door to"]
+  unicode.format_table([heading] + rows, [])
+}

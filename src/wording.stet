@@ -1,0 +1,31 @@
+// The words that the printed puzzle and the pictures share.
+import ./hotel { lobby }
+import ./puzzle { Recipe }
+
+pub const title = "Map the Endless Hotel"
+
+const guest_names: List<Text> = [
+  "Ada", "Basil", "Cleo", "Dev", "Edith", "Femi", "Greta", "Hugo", "Ines", "Jun", "Kofi", "Lena",
+  "Milo", "Nadia", "Otto", "Priya",
+]
+
+pub fn guest_name(diary: Size) -> Text { guest_names.get(diary) else "Guest {diary + 1}" }
+
+pub fn room_name(room: Size) -> Text {
+  if room == lobby { "Lobby" } else { "{100 + room}" }
+}
+
+pub fn instructions(room_count: Size) -> Text {
+  "The hotel seems to go on forever, but it has just {room_count} rooms, counting the lobby. "
+    + "Every room has one picture, a red door and a blue door. Rooms can have the same picture. "
+    + "Doors are one-way, and may lead to any room, even back into the same one. Each guest set out "
+    + "from the lobby, and noted every door and picture. Only one map fits their diaries. Draw it!"
+}
+
+pub const numbering_tip =
+  "To match the key, number the rooms in the order that the diaries first enter them."
+
+// Printed on every page, so that a sheet and its key can be matched, or made again.
+pub fn imprint(recipe: Recipe) -> Text {
+  "hotel --rooms {recipe.scale.rooms} --pictures {recipe.scale.pictures} --seed {recipe.seed}"
+}
