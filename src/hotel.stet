@@ -1,4 +1,5 @@
 // Maps of a hotel, the diaries that guests keep in it, and what it means for one to fit the other.
+import ./rules { is_renaming, is_true, room_after, uses_door, uses_every_door }
 
 pub type Door = red | blue
 pub type Picture = sun | moon | tree | fish | boat | bell
@@ -52,9 +53,14 @@ pub fn Hotel.diary(self, doors: [Door]) -> Diary {
 
 // Whether a guest who takes the diary's doors sees the diary's pictures.
 pub fn Hotel.fits(self, diary: Diary) -> Bool {
+  claim result == is_true(diary, self)
+
   if @rooms[lobby].picture != diary.lobby_picture { return false }
   var here = lobby
-  for step in diary.steps {
+  for at, step in diary.steps {
+    invariant here == room_after(self, diary.steps, at)
+
+    prove @rooms[here].behind(step.door) == room_after(self, diary.steps, at + 1)
     here = @rooms[here].behind(step.door)
     if @rooms[here].picture != step.picture { return false }
   }
@@ -64,8 +70,12 @@ pub fn Hotel.fits(self, diary: Diary) -> Bool {
 
 // Whether the diary's guest leaves this room by this door.
 pub fn Hotel.is_door_used(self, room: Size, door: Door, diary: Diary) -> Bool {
+  claim result == uses_door(diary, self, room, door)
+
   var here = lobby
-  for step in diary.steps {
+  for at, step in diary.steps {
+    invariant here == room_after(self, diary.steps, at)
+
     if here == room and step.door == door { return true }
     here = @rooms[here].behind(step.door)
   }
@@ -74,6 +84,8 @@ pub fn Hotel.is_door_used(self, room: Size, door: Door, diary: Diary) -> Bool {
 }
 
 pub fn Hotel.is_every_door_used(self, diaries: [Diary]) -> Bool {
+  claim result == uses_every_door(diaries, self)
+
   for room in 0..@rooms.size {
     for door in Door.all {
       if not diaries.any(diary => @is_door_used(room, door, diary)) { return false }
@@ -85,6 +97,8 @@ pub fn Hotel.is_every_door_used(self, diaries: [Diary]) -> Bool {
 
 // Whether `other` is this same map, with each room r called `names[r]`. The lobby keeps its name.
 pub fn Hotel.is_renamed_as(self, other: Hotel, names: [Size]) -> Bool {
+  claim if result { is_renaming(self, other, names) }
+
   if other.rooms.size != @rooms.size or names.size != @rooms.size { return false }
   if names[lobby] != lobby { return false }
   for at, room in @rooms {

@@ -1,14 +1,18 @@
 // A finished puzzle. The only way to get one is through `Puzzle.of`, which checks it.
 import random
 import ./guests
-import ./hotel { Diary, Hotel, Room, lobby }
+import ./hotel { Diary, Hotel, Room }
 import ./rivals { find_rival }
+import ./rules { fits_all, uses_every_door }
 import ./wiring { Scale, wire }
 
 // All that it takes to make the same puzzle again.
 pub data Recipe { scale: Scale, seed: u32 }
 
 pub type Puzzle { pub readonly answer: Hotel, pub readonly diaries: List<Diary> }
+  // The diaries are true of the answer, and use each of its doors.
+  claim fits_all(@answer, @diaries)
+  claim uses_every_door(@diaries, @answer)
 
 // What a puzzler is told. The puzzle sheet is made from this, so it can't show the answer.
 pub data Clues { room_count: Size, diaries: List<Diary> }
@@ -23,6 +27,8 @@ pub fn Puzzle.of(answer: Hotel, diaries: [Diary]) -> Puzzle? {
 pub fn Puzzle.clues(self) -> Clues { Clues { room_count: @answer.rooms.size, diaries: @diaries } }
 
 pub fn make(recipe: Recipe) -> Puzzle {
+  claim result.answer.rooms.size == recipe.scale.rooms
+
   var rng = random.new(recipe.seed)
   secret = wire(recipe.scale, edit rng)
   var diaries = guests.gather(secret, edit rng)
@@ -35,16 +41,16 @@ pub fn make(recipe: Recipe) -> Puzzle {
 
 // Numbers the rooms in the order that the diaries first enter them, as a puzzler is likely to.
 fn in_order_of_visits(secret: Hotel, diaries: [Diary]) -> Hotel {
-  var order: List<Size> = [lobby]
-  for diary in diaries {
-    for room in secret.route(diary.doors()) { order.push_unique(room) }
-  }
+  claim result.rooms.size == secret.rooms.size
 
-  names = List.filled_by(secret.rooms.size, room => order.find(room) else panic("a guest was here"))
-  rooms = order.map(at => {
+  visits = diaries.flat_map(diary => secret.route(diary.doors()))
+  rooms = List.filled_by(secret.rooms.size, room => Size(room))
+  order = rooms.sorted_by(room => visits.find(room) else panic("every room is visited"))
+  names = rooms.map(room => order.find(room) else panic("sorting keeps every room"))
+  renamed = order.map(at => {
     room = secret.rooms[at]
     Room { picture: room.picture, red: names[room.red], blue: names[room.blue] }
   })
 
-  Hotel { rooms }
+  Hotel { rooms: renamed }
 }

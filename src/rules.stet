@@ -1,0 +1,60 @@
+// The specification's promises, as terms for claims. None of this runs, or calls the code.
+import ./hotel { Diary, Door, Hotel, Step }
+
+// The room that a guest is in after the first `count` steps. Room 0 is the lobby.
+pub spec fn room_after(hotel: Hotel, steps: [Step], count: Int) -> Int {
+  claim 0 <= result < hotel.rooms.size
+
+  if count <= 0 or count > steps.size { return 0 }
+  room = hotel.rooms[room_after(hotel, steps, count - 1)]
+  if steps[count - 1].door == :red { room.red } else { room.blue }
+}
+
+// A guest who starts in the lobby and takes the diary's doors sees the diary's pictures.
+pub spec fn is_true(diary: Diary, hotel: Hotel) -> Bool {
+  hotel.rooms[0].picture == diary.lobby_picture and every at, step in diary.steps {
+    hotel.rooms[room_after(hotel, diary.steps, at + 1)].picture == step.picture
+  }
+}
+
+pub spec fn fits_all(hotel: Hotel, diaries: [Diary]) -> Bool {
+  every diary in diaries { is_true(diary, hotel) }
+}
+
+pub spec fn uses_door(diary: Diary, hotel: Hotel, room: Int, door: Door) -> Bool {
+  any at, step in diary.steps {
+    room_after(hotel, diary.steps, at) == room and step.door == door
+  }
+}
+
+pub spec fn uses_every_door(diaries: [Diary], hotel: Hotel) -> Bool {
+  every room in 0..hotel.rooms.size {
+    every door: Door {
+      any diary in diaries { uses_door(diary, hotel, room, door) }
+    }
+  }
+}
+
+// `names` gives each of `count` rooms a different room of the hotel, and the lobby is the lobby.
+pub spec fn are_names(names: [Size], count: Int, hotel: Hotel) -> Bool {
+  names.size == count
+    and count > 0
+    and names[0] == 0
+    and (every name in names { name < hotel.rooms.size })
+    and every i in 0..count {
+      every j in 0..count {
+        if i != j { names[i] != names[j] }
+      }
+    }
+}
+
+// `other` is the map `one`, with each room r called `names[r]`.
+pub spec fn is_renaming(one: Hotel, other: Hotel, names: [Size]) -> Bool {
+  one.rooms.size == other.rooms.size
+    and are_names(names, one.rooms.size, other)
+    and every at, room in one.rooms {
+      other.rooms[names[at]].picture == room.picture
+        and other.rooms[names[at]].red == names[room.red]
+        and other.rooms[names[at]].blue == names[room.blue]
+    }
+}
