@@ -3,7 +3,7 @@ import random
 import ./guests
 import ./hotel { Diary, Hotel, Room }
 import ./rivals { find_rival }
-import ./rules { fits_all, uses_every_door }
+import ./rules { fits_all, is_same_map, uses_every_door }
 import ./wiring { Scale, wire }
 
 // All that it takes to make the same puzzle again.
@@ -13,6 +13,16 @@ pub type Puzzle { pub readonly answer: Hotel, pub readonly diaries: List<Diary> 
   // The diaries are true of the answer, and use each of its doors.
   claim fits_all(@answer, @diaries)
   claim uses_every_door(@diaries, @answer)
+
+  // No smaller map fits, and a map of the same size fits only if it's the answer, renamed.
+  claim every other: Hotel {
+    if fits_all(other, @diaries) { other.rooms.size >= @answer.rooms.size }
+  }
+  claim every other: Hotel {
+    if fits_all(other, @diaries) and other.rooms.size == @answer.rooms.size {
+      is_same_map(@answer, other)
+    }
+  }
 
 // What a puzzler is told. The puzzle sheet is made from this, so it can't show the answer.
 pub data Clues { room_count: Size, diaries: List<Diary> }

@@ -1,12 +1,31 @@
 // The search for a rival: a map that a puzzler could hand in in place of the answer.
 import ./hotel { Diary, Hotel, Picture, lobby }
+import ./rules { are_names, fits_all, is_renaming, is_rival, is_same_map }
 import ./sketch { Exit, Sketch }
 import ./walks { walk_to }
+
+// No way of finishing the sketch gives a rival.
+spec fn is_dead_end(sketch: Sketch, answer: Hotel, diaries: [Diary]) -> Bool {
+  every other: Hotel {
+    every names: List<Size> {
+      if sketch.shows(other, names) { not is_rival(other, answer, diaries) }
+    }
+  }
+}
 
 // Returns a map that fits the diaries, has no more rooms than the answer, and isn't just the answer
 // with its rooms renamed.
 pub fn find_rival(answer: Hotel, diaries: [Diary]) -> Hotel? {
-  for picture in Picture.all {
+  // The search misses nothing.
+  claim if result is none {
+    every other: Hotel { not is_rival(other, answer, diaries) }
+  }
+
+  for at, picture in Picture.all {
+    invariant every other: Hotel {
+      if Picture.all[..at].has(other.rooms[0].picture) { not is_rival(other, answer, diaries) }
+    }
+
     if rival_from(Sketch.of_lobby(picture), answer, diaries) is some(rival) { return rival }
   }
 
@@ -16,11 +35,26 @@ pub fn find_rival(answer: Hotel, diaries: [Diary]) -> Hotel? {
 // Tries every way to finish the sketch. Rooms are numbered in the order that they're drawn, so no
 // map is tried again under other names.
 fn rival_from(sketch: Sketch, answer: Hotel, diaries: [Diary]) -> Hotel? {
+  claim if result is none { is_dead_end(sketch, answer, diaries) }
+
   match next_move(sketch, diaries) {
     :give_up => none
     :hand_in => {
       found = sketch.finished()
-      if is_answer(found, answer) { none } else { found }
+      if not is_answer(found, answer) { return found }
+      prove every other: Hotel {
+        every names: List<Size> {
+          if sketch.shows(other, names) and other.rooms.size <= answer.rooms.size {
+            is_same_map(answer, other)
+          }
+        }
+      } by {
+        names_need_rooms(names, sketch.rooms.size, other)
+        prove is_renaming(found, other, names)
+        same_map_is_transitive(answer, found, other)
+      }
+
+      none
     }
     :draw(exit) => rival_behind(exit, sketch, answer, diaries)
   }
@@ -28,14 +62,48 @@ fn rival_from(sketch: Sketch, answer: Hotel, diaries: [Diary]) -> Hotel? {
 
 // A door leads either to a room that's drawn already, or to a new one.
 fn rival_behind(exit: Exit, sketch: Sketch, answer: Hotel, diaries: [Diary]) -> Hotel? {
+  require exit.room < sketch.rooms.size
+  claim if result is none { is_dead_end(sketch, answer, diaries) }
+
   for room in 0..sketch.rooms.size {
+    invariant every other: Hotel {
+      every names: List<Size> {
+        if sketch.shows(other, names) and is_rival(other, answer, diaries) {
+          every tried in 0..room { not exit.leads_to(names[tried], other, names) }
+        }
+      }
+    }
+
     if rival_from(sketch.with_door(exit, room), answer, diaries) is some(rival) { return rival }
   }
 
   if sketch.rooms.size < answer.rooms.size {
-    for picture in Picture.all {
+    for at, picture in Picture.all {
+      invariant every other: Hotel {
+        every names: List<Size> {
+          if sketch.shows(other, names) and is_rival(other, answer, diaries) {
+            not Picture.all[..at].has(
+              other.rooms[other.rooms[names[exit.room]].behind(exit.door)].picture
+            )
+          }
+        }
+      }
+
       larger = sketch.with_new_room(exit, picture)
       if rival_from(larger, answer, diaries) is some(rival) { return rival }
+    }
+  }
+
+  prove every other: Hotel {
+    every names: List<Size> {
+      if sketch.shows(other, names) { not is_rival(other, answer, diaries) }
+    }
+  } by {
+    if is_rival(other, answer, diaries) {
+      to = other.rooms[names[exit.room]].behind(exit.door)
+      prove exit.leads_to(to, other, names)
+      prove not names.has(to)
+      names_need_rooms(names + [to], sketch.rooms.size + 1, other)
     }
   }
 
@@ -46,6 +114,14 @@ type Move = give_up | hand_in | draw(Exit)
 
 // Any undrawn door would do. The one that holds up the most steps is the quickest to go wrong.
 fn next_move(sketch: Sketch, diaries: [Diary]) -> Move {
+  claim if result is :give_up {
+    every other: Hotel {
+      every names: List<Size> {
+        if sketch.shows(other, names) { not fits_all(other, diaries) }
+      }
+    }
+  }
+
   var waiting = List.filled(sketch.rooms.size, [0, 0])
   var busiest = sketch.first_undrawn(), most = 0
   for diary in diaries {
@@ -65,6 +141,8 @@ fn next_move(sketch: Sketch, diaries: [Diary]) -> Move {
 
 // A walk leads to the same room on both maps if they're the same, which shows what it's called.
 fn is_answer(found: Hotel, answer: Hotel) -> Bool {
+  claim if result { is_same_map(answer, found) }
+
   var names = List<Size>()
   for room in 0..answer.rooms.size {
     walk = walk_to(answer, lobby, reached => reached == room) else return false
@@ -72,4 +150,27 @@ fn is_answer(found: Hotel, answer: Hotel) -> Bool {
   }
 
   answer.is_renamed_as(found, names)
+}
+
+proof fn names_need_rooms(names: [Size], count: Int, hotel: Hotel) {
+  require are_names(names, count, hotel)
+  claim count <= hotel.rooms.size
+
+  pigeonhole_in_range(names, name => name, 0, hotel.rooms.size)
+}
+
+proof fn same_map_is_transitive(first: Hotel, second: Hotel, third: Hotel) {
+  require is_same_map(first, second), is_same_map(second, third)
+  claim is_same_map(first, third)
+
+  prove every names: List<Size> {
+    every later: List<Size> {
+      if is_renaming(first, second, names) and is_renaming(second, third, later) {
+        is_same_map(first, third)
+      }
+    }
+  } by {
+    both = names.map(name => later[name])
+    prove is_renaming(first, third, both)
+  }
 }

@@ -58,3 +58,15 @@ pub spec fn is_renaming(one: Hotel, other: Hotel, names: [Size]) -> Bool {
         and other.rooms[names[at]].blue == names[room.blue]
     }
 }
+
+pub spec fn is_same_map(one: Hotel, other: Hotel) -> Bool {
+  any names: List<Size> { is_renaming(one, other, names) }
+}
+
+// A map that a puzzler could hand in, and be right, though it isn't the answer. Renaming keeps the
+// number of rooms, so a smaller map that fits is always one.
+pub spec fn is_rival(other: Hotel, answer: Hotel, diaries: [Diary]) -> Bool {
+  other.rooms.size <= answer.rooms.size
+    and fits_all(other, diaries)
+    and not is_same_map(answer, other)
+}

@@ -1,5 +1,6 @@
 // A map that's partly drawn, as a puzzler's is.
 import ./hotel { Diary, Door, Hotel, Picture, Room, lobby }
+import ./rules { are_names, is_renaming, is_true, room_after }
 
 // A door is none until it's drawn.
 pub data SketchedRoom { picture: Picture, red: Size? = none, blue: Size? = none }
@@ -15,6 +16,22 @@ pub data Exit { room: Size, door: Door }
 // How a diary ends when it's followed over a sketch.
 pub type Trail = fits | contradicts | stops(exit: Exit, steps_left: Size)
 
+// All that's drawn is true of the hotel, where the sketch's room r is called `names[r]`.
+pub spec fn Sketch.shows(self, hotel: Hotel, names: [Size]) -> Bool {
+  are_names(names, @rooms.size, hotel) and every at, room in @rooms {
+    hotel.rooms[names[at]].picture == room.picture
+      and (if room.red is some(to) { hotel.rooms[names[at]].red == names[to] })
+      and (if room.blue is some(to) { hotel.rooms[names[at]].blue == names[to] })
+  }
+}
+
+// In the hotel, the exit's door leads to the room `to`.
+pub spec fn Exit.leads_to(self, to: Int, hotel: Hotel, names: [Size]) -> Bool {
+  @room < names.size
+    and names[@room] < hotel.rooms.size
+    and hotel.rooms[names[@room]].behind(@door) == to
+}
+
 pub fn SketchedRoom.behind(self, door: Door) -> Size? {
   match door {
     :red => @red
@@ -22,10 +39,25 @@ pub fn SketchedRoom.behind(self, door: Door) -> Size? {
   }
 }
 
-pub fn Sketch.of_lobby(picture: Picture) -> Sketch { Sketch { rooms: [SketchedRoom { picture }] } }
+pub fn Sketch.of_lobby(picture: Picture) -> Sketch {
+  claim result.rooms.size == 1
+  claim every hotel: Hotel {
+    if hotel.rooms[0].picture == picture { result.shows(hotel, [0]) }
+  }
+
+  Sketch { rooms: [SketchedRoom { picture }] }
+}
 
 pub fn Sketch.with_door(self, exit: Exit, to: Size) -> Sketch {
   require exit.room < @rooms.size, to < @rooms.size
+  claim result.rooms.size == @rooms.size
+  claim every hotel: Hotel {
+    every names: List<Size> {
+      if @shows(hotel, names) and exit.leads_to(names[to], hotel, names) {
+        result.shows(hotel, names)
+      }
+    }
+  }
 
   var rooms = @rooms
   match exit.door {
@@ -38,16 +70,51 @@ pub fn Sketch.with_door(self, exit: Exit, to: Size) -> Sketch {
 
 pub fn Sketch.with_new_room(self, exit: Exit, picture: Picture) -> Sketch {
   require exit.room < @rooms.size
+  claim result.rooms.size == @rooms.size + 1
+  claim every hotel: Hotel {
+    every names: List<Size> {
+      every to in 0..hotel.rooms.size {
+        if @shows(hotel, names)
+            and exit.leads_to(to, hotel, names)
+            and not names.has(to)
+            and hotel.rooms[to].picture == picture {
+          result.shows(hotel, names + [to])
+        }
+      }
+    }
+  }
 
   Sketch { rooms: @rooms + [SketchedRoom { picture }] }.with_door(exit, @rooms.size)
 }
 
 pub fn Sketch.follow(self, diary: Diary) -> Trail {
+  // No way of finishing the sketch can mend a contradiction.
+  claim if result is :contradicts {
+    every hotel: Hotel {
+      every names: List<Size> {
+        if @shows(hotel, names) { not is_true(diary, hotel) }
+      }
+    }
+  }
+
   if @rooms[lobby].picture != diary.lobby_picture { return :contradicts }
   var here = lobby
   for at, step in diary.steps {
+    invariant here < @rooms.size
+    invariant every hotel: Hotel {
+      every names: List<Size> {
+        if @shows(hotel, names) { room_after(hotel, diary.steps, at) == names[here] }
+      }
+    }
+
     next = @rooms[here].behind(step.door)
       else return :stops(Exit { room: here, door: step.door }, diary.steps.size - at)
+    prove every hotel: Hotel {
+      every names: List<Size> {
+        if @shows(hotel, names) { room_after(hotel, diary.steps, at + 1) == names[next] }
+      }
+    }
+
     if @rooms[next].picture != step.picture { return :contradicts }
     here = next
   }
@@ -66,6 +133,14 @@ pub fn Sketch.first_undrawn(self) -> Exit? {
 
 pub fn Sketch.finished(self) -> Hotel {
   require @first_undrawn() is none
+  claim result.rooms.size == @rooms.size
+  claim every hotel: Hotel {
+    every names: List<Size> {
+      if @shows(hotel, names) and hotel.rooms.size == @rooms.size {
+        is_renaming(result, hotel, names)
+      }
+    }
+  }
 
   rooms = @rooms.map(room => Room {
     picture: room.picture,
