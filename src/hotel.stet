@@ -60,7 +60,6 @@ pub fn Hotel.fits(self, diary: Diary) -> Bool {
   for at, step in diary.steps {
     invariant here == room_after(self, diary.steps, at)
 
-    prove @rooms[here].behind(step.door) == room_after(self, diary.steps, at + 1)
     here = @rooms[here].behind(step.door)
     if @rooms[here].picture != step.picture { return false }
   }
@@ -73,9 +72,7 @@ pub fn Hotel.is_door_used(self, room: Size, door: Door, diary: Diary) -> Bool {
   claim result == uses_door(diary, self, room, door)
 
   var here = lobby
-  for at, step in diary.steps {
-    invariant here == room_after(self, diary.steps, at)
-
+  for step in diary.steps {
     if here == room and step.door == door { return true }
     here = @rooms[here].behind(step.door)
   }

@@ -21,11 +21,7 @@ pub fn find_rival(answer: Hotel, diaries: [Diary]) -> Hotel? {
     every other: Hotel { not is_rival(other, answer, diaries) }
   }
 
-  for at, picture in Picture.all {
-    invariant every other: Hotel {
-      if Picture.all[..at].has(other.rooms[0].picture) { not is_rival(other, answer, diaries) }
-    }
-
+  for picture in Picture.all {
     if rival_from(Sketch.of_lobby(picture), answer, diaries) is some(rival) { return rival }
   }
 
@@ -42,6 +38,8 @@ fn rival_from(sketch: Sketch, answer: Hotel, diaries: [Diary]) -> Hotel? {
     :hand_in => {
       found = sketch.finished()
       if not is_answer(found, answer) { return found }
+
+      // A map that's no larger than the answer, and holds all of it, has nothing else in it.
       prove every other: Hotel {
         every names: List<Size> {
           if sketch.shows(other, names) and other.rooms.size <= answer.rooms.size {
@@ -50,7 +48,6 @@ fn rival_from(sketch: Sketch, answer: Hotel, diaries: [Diary]) -> Hotel? {
         }
       } by {
         names_need_rooms(names, sketch.rooms.size, other)
-        prove is_renaming(found, other, names)
         same_map_is_transitive(answer, found, other)
       }
 
@@ -94,6 +91,7 @@ fn rival_behind(exit: Exit, sketch: Sketch, answer: Hotel, diaries: [Diary]) -> 
     }
   }
 
+  // If there was no space for a new room, a map whose door leads to one is too large to be a rival.
   prove every other: Hotel {
     every names: List<Size> {
       if sketch.shows(other, names) { not is_rival(other, answer, diaries) }
@@ -101,8 +99,6 @@ fn rival_behind(exit: Exit, sketch: Sketch, answer: Hotel, diaries: [Diary]) -> 
   } by {
     if is_rival(other, answer, diaries) {
       to = other.rooms[names[exit.room]].behind(exit.door)
-      prove exit.leads_to(to, other, names)
-      prove not names.has(to)
       names_need_rooms(names + [to], sketch.rooms.size + 1, other)
     }
   }

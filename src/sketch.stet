@@ -100,7 +100,6 @@ pub fn Sketch.follow(self, diary: Diary) -> Trail {
   if @rooms[lobby].picture != diary.lobby_picture { return :contradicts }
   var here = lobby
   for at, step in diary.steps {
-    invariant here < @rooms.size
     invariant every hotel: Hotel {
       every names: List<Size> {
         if @shows(hotel, names) { room_after(hotel, diary.steps, at) == names[here] }
@@ -109,11 +108,6 @@ pub fn Sketch.follow(self, diary: Diary) -> Trail {
 
     next = @rooms[here].behind(step.door)
       else return :stops(Exit { room: here, door: step.door }, diary.steps.size - at)
-    prove every hotel: Hotel {
-      every names: List<Size> {
-        if @shows(hotel, names) { room_after(hotel, diary.steps, at + 1) == names[next] }
-      }
-    }
 
     if @rooms[next].picture != step.picture { return :contradicts }
     here = next
