@@ -1,8 +1,9 @@
-// hotel: makes a mapping puzzle, and prints it.
+// hotel: makes a mapping puzzle, and prints it or saves it as pictures.
 import cli
 import io
 import ./plain_text
-import ./puzzle { Recipe }
+import ./puzzle { Puzzle, Recipe }
+import ./sheet
 import ./wiring { PictureCount, RoomCount, Scale }
 
 // Makes a puzzle: work out a hotel's map from its guests' diaries.
@@ -10,11 +11,12 @@ data Options {
   rooms: RoomCount = 5,  // how many rooms, counting the lobby
   // how many pictures: 3 by default, or 2 for 3 rooms
   pictures: PictureCount?,
-  seed: u32?,    // which puzzle to make: a random one by default
-  answer: Bool,  // print the answer too
+  seed: u32?,      // which puzzle to make: a random one by default
+  answer: Bool,    // print the answer too
+  out: cli.File?,  // save the sheet in this folder, as SVG
 } where (pictures else 0) < rooms, "there have to be fewer pictures than rooms"
 
-Options is cli.Cli {}
+Options is cli.Cli { out as "-o --out DIR" }
 
 // A seed that's chosen at random is short enough to read out.
 const random_seeds = 1_000_000
@@ -26,10 +28,22 @@ fn Options.recipe(self) -> Recipe {
   }
 }
 
+// The files are named for the recipe, so a folder can hold many puzzles.
+fn save(made: Puzzle, recipe: Recipe, folder: Path) {
+  name = "hotel-{recipe.scale.rooms}-{recipe.scale.pictures}-{recipe.seed}"
+  io.make_folders(folder)
+  sheet_name = "{name}-sheet.svg"
+  io.save("{folder}/{sheet_name}", sheet.svg(made.clues(), recipe))
+  Log.line("saved {sheet_name}")
+}
+
 fn main() -> u8 {
   options = cli.read<Options>("hotel") catch e { return cli.report(e) }
   recipe = options.recipe()
   made = puzzle.make(recipe)
+  if options.out is some(folder) {
+    save(made, recipe, folder.path()) catch e { return io.report(1, "hotel: {e}") }
+  }
 
   var text = plain_text.sheet(made.clues(), recipe)
   if options.answer { text += "\n" + plain_text.key(made) }

@@ -1,5 +1,5 @@
 // These tests run the real main on a simulated machine.
-import server/scenarios { CommandResult, run_command, start_command }
+import server/scenarios { CommandResult, read_file, run_command, start_command, write_file }
 
 // This puzzle was solved by hand. If it changes, clubs can't print keys for the sheets they have.
 const seed_1: Str = embed "../test/expected/seed-1.txt"
@@ -45,5 +45,21 @@ test "a reader that goes away ends the tool with 141" with scenarios {
     process = start_command("")
     process.close_output()
     expect process.wait_for_exit(1m) == 141
+  })
+}
+
+test "--out makes the folder, saves the pictures, and prints the same puzzle" with scenarios {
+  with_tool(() => {
+    expect run_command("--seed 1 --answer --out club/may")
+      == CommandResult { stdout: seed_1, stderr: "saved hotel-5-3-1-sheet.svg\n" }
+    expect read_file("club/may/hotel-5-3-1-sheet.svg") is some(svg) and svg.contains("--seed 1<")
+  })
+}
+
+test "a folder that can't be made is reported, and nothing is printed" with scenarios {
+  with_tool(() => {
+    write_file("club", "a file")
+    result = run_command("--out club")
+    expect result.exit_code == 1 and result.stdout == "" and result.stderr.starts_with("hotel: ")
   })
 }

@@ -22,8 +22,7 @@ pub fn instructions(room_count: Size) -> Text {
     + "from the lobby, and noted every door and picture. Only one map fits their diaries. Draw it!"
 }
 
-pub const numbering_tip =
-  "To match the key, number the rooms in the order that the diaries first enter them."
+pub const numbering_tip = "To match the key, call the first new room in the diaries 101, and so on."
 
 // Printed on every page, so that a sheet and its key can be matched, or made again.
 pub fn imprint(recipe: Recipe) -> Text {

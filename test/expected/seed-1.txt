@@ -19,8 +19,7 @@ Lobby  _____    _____        _____
 103    _____    _____        _____
 104    _____    _____        _____
 
-To match the key, number the rooms in the order that the diaries first enter
-them.
+To match the key, call the first new room in the diaries 101, and so on.
 
 hotel --rooms 5 --pictures 3 --seed 1
 

@@ -1,0 +1,39 @@
+// Where the rooms stand: in a ring, clockwise from the lobby at the top. The blank map and the key
+// use the same places, which depend only on the number of rooms.
+import markup
+import math { tau }
+import vectors { vec2 }
+import ./art { Point, at, label }
+import ./hotel { Door, lobby }
+import ./wording { room_name }
+
+pub const room_radius = 48.0
+
+pub data Ring { room_count: Size }
+
+pub fn Ring.radius(self) -> F64 { 70.0 + 24.0 * F64(@room_count) }
+
+// The unit vector from a room toward the ring's center, turned clockwise by `angle`.
+pub fn Ring.heading(self, room: Size, angle: F64) -> Point {
+  turn = tau * F64(room) / F64(@room_count) + angle
+  vec2(-turn.sin(), turn.cos())
+}
+
+pub fn Ring.center_of(self, room: Size) -> Point { @heading(room, 0.0).scale(-@radius()) }
+
+// The point that's this far outside a room's wall.
+pub fn Ring.outside(self, room: Size, angle: F64, distance: F64) -> Point {
+  @center_of(room) + @heading(room, angle).scale(room_radius + distance)
+}
+
+pub fn Ring.draw_door(self, room: Size, angle: F64, door: Door) -> Html {
+  at(@outside(room, angle, 5.0), art.door_icon(door))
+}
+
+pub fn Ring.draw_room(self, room: Size, picture: Html, fill: Str = "#faf6ec") -> Html {
+  thickness = if room == lobby { 4 } else { 2 }
+  inside = [at(vec2(0.0, -9.0), picture), at(vec2(0.0, 28.0), label(room_name(room), 15.0))]
+  at(@center_of(room), """
+    <g class="room"><circle r="{art.number(room_radius)}" fill="{fill}" stroke="{art.ink}" stroke-width="{thickness}"/>{Html.join(inside)}</g>
+    """)
+}

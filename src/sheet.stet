@@ -1,0 +1,59 @@
+// The puzzle sheet: the instructions, the diaries and a blank map.
+import markup
+import vectors { vec2 }
+import unicode/wrapping
+import ./art { at, label }
+import ./page
+import ./puzzle { Clues, Recipe }
+import ./ring { Ring, room_radius }
+import ./strip
+import ./wording
+
+const width = 760.0
+const name_width = 76.0
+const steps_per_line = 9
+const letters_per_line = 104.0
+
+pub fn svg(clues: Clues, recipe: Recipe) -> Text {
+  var parts = List<Html>(), y = 0.0
+  instructions = wording.instructions(clues.room_count)
+  for line in wrapping.at_spaces(instructions, letters_per_line, word => F64(word.size)) {
+    y += 21.0
+    parts.push(at(vec2(width / 2.0, y), label(line, 15.0)))
+  }
+
+  y += 28.0
+  for index, diary in clues.diaries {
+    parts.push(at(vec2(0.0, y + 27.0), label(wording.guest_name(index), 19.0, "start")))
+    parts.push(at(vec2(name_width, y), strip.draw(diary, steps_per_line, write_in)))
+    y += strip.height(diary, steps_per_line) + 12.0
+  }
+
+  rooms = Ring { room_count: clues.room_count }
+  reach = rooms.radius() + room_radius + 12.0
+  parts.push(at(vec2(width / 2.0, y + reach), blank_map(rooms)))
+  y += 2.0 * reach + 16.0
+  parts.push(at(vec2(width / 2.0, y), label(wording.numbering_tip, 14.0)))
+
+  page.svg("A puzzle in {clues.room_count} rooms", recipe, width, y, Html.join(parts))
+}
+
+// A line for the puzzler to write a room's number on. The first room is given.
+fn write_in(steps_taken: Size) -> Html {
+  if steps_taken == 0 { return label(wording.room_name(0), 12.0) }
+  """
+    <path d="M-17 4h34" stroke="{art.faint}"/>
+    """
+}
+
+// Each room has an empty frame, and two doors to draw arrows from.
+fn blank_map(rooms: Ring) -> Html {
+  var parts = List<Html>()
+  for room in 0..rooms.room_count {
+    parts.push(rooms.draw_room(room, art.empty_frame()))
+    parts.push(rooms.draw_door(room, 0.55, :red))
+    parts.push(rooms.draw_door(room, -0.55, :blue))
+  }
+
+  Html.join(parts)
+}
