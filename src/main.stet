@@ -1,6 +1,7 @@
 // hotel: makes a mapping puzzle, and prints it or saves it as pictures.
 import cli
 import io
+import ./key
 import ./plain_text
 import ./puzzle { Puzzle, Recipe }
 import ./sheet
@@ -13,7 +14,7 @@ data Options {
   pictures: PictureCount?,
   seed: u32?,      // which puzzle to make: a random one by default
   answer: Bool,    // print the answer too
-  out: cli.File?,  // save the sheet in this folder, as SVG
+  out: cli.File?,  // save the sheet and its key in this folder, as SVG
 } where (pictures else 0) < rooms, "there have to be fewer pictures than rooms"
 
 Options is cli.Cli { out as "-o --out DIR" }
@@ -32,9 +33,13 @@ fn Options.recipe(self) -> Recipe {
 fn save(made: Puzzle, recipe: Recipe, folder: Path) {
   name = "hotel-{recipe.scale.rooms}-{recipe.scale.pictures}-{recipe.seed}"
   io.make_folders(folder)
+  key_name = "{name}-key.svg"
   sheet_name = "{name}-sheet.svg"
+
+  // The key comes first, so that a failure can't leave a sheet that nobody can mark.
+  io.save("{folder}/{key_name}", key.svg(made, recipe))
   io.save("{folder}/{sheet_name}", sheet.svg(made.clues(), recipe))
-  Log.line("saved {sheet_name}")
+  Log.line("saved {sheet_name} and {key_name}")
 }
 
 fn main() -> u8 {

@@ -50,9 +50,24 @@ test "a reader that goes away ends the tool with 141" with scenarios {
 
 test "--out makes the folder, saves the pictures, and prints the same puzzle" with scenarios {
   with_tool(() => {
-    expect run_command("--seed 1 --answer --out club/may")
-      == CommandResult { stdout: seed_1, stderr: "saved hotel-5-3-1-sheet.svg\n" }
+    expect run_command("--seed 1 --answer --out club/may") == CommandResult {
+      stdout: seed_1,
+      stderr: "saved hotel-5-3-1-sheet.svg and hotel-5-3-1-key.svg\n",
+    }
+
     expect read_file("club/may/hotel-5-3-1-sheet.svg") is some(svg) and svg.contains("--seed 1<")
+    expect read_file("club/may/hotel-5-3-1-key.svg") is some(other) and other.contains("The key")
+  })
+}
+
+test "a save that's cut short is finished by running it again" with scenarios {
+  with_tool(() => {
+    _ = run_command("--seed 1 --out whole")
+    write_file("club/hotel-5-3-1-key.svg", "half a key")
+    expect run_command("--seed 1 --out club").exit_code == 0
+    for name in ["hotel-5-3-1-key.svg", "hotel-5-3-1-sheet.svg"] {
+      expect read_file("club/{name}") is some(svg) and read_file("whole/{name}") == svg
+    }
   })
 }
 

@@ -1,0 +1,127 @@
+// The curves that show where the doors lead.
+import markup
+import math { pi }
+import ./art { Point, number }
+import ./hotel { Door, Hotel }
+import ./ring { Ring }
+
+// A cubic Bézier curve, from a door to the base of its arrowhead. `angle` is where the door is on
+// its room's wall.
+pub data Arrow { from: Size, door: Door, angle: F64, curve: [Point; 4], tip: Point }
+
+// One end of an arrow. `facing` is the way that it should go, and `angle` is its place on the wall.
+// Both are measured from the way to the ring's center.
+data End { from: Size, to: Size, door: Door, is_tip: Bool, facing: F64, angle: F64 }
+
+// This keeps doors and arrowheads from covering each other.
+const least_angle_apart = 0.5
+const head_size = 14.0
+
+pub fn lay_out(hotel: Hotel) -> List<Arrow> {
+  rooms = Ring { room_count: hotel.rooms.size }
+  walls = List.filled_by(hotel.rooms.size, room => spread(ends_at(room, hotel)))
+  var arrows = List<Arrow>()
+  for from, room in hotel.rooms {
+    for door in Door.all {
+      to = room.behind(door)
+      leaving = end_of(walls[from], from, door, is_tip: false)
+      arriving = end_of(walls[to], from, door, is_tip: true)
+      start = rooms.outside(from, leaving.angle, 0.0)
+      tip = rooms.outside(to, arriving.angle, 1.0)
+      pull = if from == to { 72.0 } else { 0.36 * (tip - start).length() }
+      back = rooms.heading(to, arriving.aim())
+      curve = [
+        start,
+        start + rooms.heading(from, leaving.aim()).scale(pull),
+        tip + back.scale(max(pull, 2.0 * head_size)),
+        tip + back.scale(head_size),
+      ]
+
+      arrows.push(Arrow { from, door, angle: leaving.angle, curve, tip })
+    }
+  }
+
+  arrows
+}
+
+fn end_of(wall: [End], from: Size, door: Door, is_tip: Bool) -> End {
+  wall.first_where(end => end.from == from and end.door == door and end.is_tip == is_tip)
+    else panic("each arrow has an end at both of its rooms")
+}
+
+// A loop spreads out. Any other end keeps its heading when it's pushed along a crowded wall, or it
+// could run into a neighbor.
+fn End.aim(self) -> F64 {
+  if @from == @to { @angle } else { @facing }
+}
+
+// The arrows that leave or enter a room, each facing the room at its other end.
+fn ends_at(here: Size, hotel: Hotel) -> List<End> {
+  var ends = List<End>()
+  for from, room in hotel.rooms {
+    for door in Door.all {
+      to = room.behind(door)
+      for is_tip in [false, true] {
+        (near, far) = if is_tip { (to, from) } else { (from, to) }
+        if near != here { continue }
+
+        // Arrows keep to one side, so that a pair between the same rooms doesn't cross.
+        facing = way_to(far, here, hotel.rooms.size)
+        angle = facing + if is_tip { -0.01 } else { 0.01 }
+        ends.push(End { from, to, door, is_tip, facing, angle })
+      }
+    }
+  }
+
+  ends
+}
+
+// A loop goes outside the ring. An arrow that skips a room bends inward to keep clear of it.
+fn way_to(there: Size, here: Size, room_count: Size) -> F64 {
+  if here == there { return pi }
+  places = (there - here).floor_mod(room_count)
+  straight = pi * (F64(places) / F64(room_count) - 0.5)
+  if places == 1 or places == room_count - 1 { straight } else { 0.5 * straight }
+}
+
+// Pushes apart the ends that are too close, and keeps their order.
+fn spread(take ends: List<End>) -> List<End> {
+  ends.sort_by(end => end.angle)
+  for _ in 0..100 {
+    for at in 1..ends.size {
+      is_loop = ends[at - 1].from == ends[at - 1].to and ends[at].from == ends[at].to
+      wanted = if is_loop { 1.6 * least_angle_apart } else { least_angle_apart }
+      overlap = wanted - (ends[at].angle - ends[at - 1].angle)
+      if overlap > 0.0 {
+        ends[at - 1].angle -= overlap / 2.0
+        ends[at].angle += overlap / 2.0
+      }
+    }
+  }
+
+  ends
+}
+
+// `t` runs from 0 at the door to 1 at the arrowhead.
+pub fn Arrow.point(self, t: F64) -> Point {
+  [a, b, c, d] = @curve
+  middle = b.mix(c, t)
+  a.mix(b, t).mix(middle, t).mix(middle.mix(c.mix(d, t), t), t)
+}
+
+pub fn Arrow.line(self, color: Str, thickness: F64) -> Html {
+  [a, b, c, d] = @curve
+  """
+    <path d="M{pair(a)}C{pair(b)} {pair(c)} {pair(d)}" fill="none" stroke="{color}" stroke-width="{number(thickness)}"/>
+    """
+}
+
+pub fn Arrow.head(self, color: Str) -> Html {
+  base = @curve[3]
+  side = (@tip - base).perpendicular().scale(0.55)
+  """
+    <path d="M{pair(@tip)}L{pair(base + side)} {pair(base - side)}z" fill="{color}"/>
+    """
+}
+
+fn pair(point: Point) -> Text { "{number(point.x)},{number(point.y)}" }
