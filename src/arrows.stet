@@ -29,10 +29,10 @@ pub fn lay_out(hotel: Hotel) -> List<Arrow> {
       start = rooms.outside(from, leaving.angle, 0.0)
       tip = rooms.outside(to, arriving.angle, 1.0)
       pull = if from == to { 72.0 } else { 0.36 * (tip - start).length() }
-      back = rooms.heading(to, arriving.aim())
+      back = rooms.heading(to, arriving.aim(rooms.room_count))
       curve = [
         start,
-        start + rooms.heading(from, leaving.aim()).scale(pull),
+        start + rooms.heading(from, leaving.aim(rooms.room_count)).scale(pull),
         tip + back.scale(max(pull, 2.0 * head_size)),
         tip + back.scale(head_size),
       ]
@@ -49,10 +49,20 @@ fn end_of(wall: [End], from: Size, door: Door, is_tip: Bool) -> End {
     else panic("each arrow has an end at both of its rooms")
 }
 
-// A loop spreads out. Any other end keeps its heading when it's pushed along a crowded wall, or it
-// could run into a neighbor.
-fn End.aim(self) -> F64 {
-  if @from == @to { @angle } else { @facing }
+// An end that's pushed along a crowded wall turns a little with it, which bows a pair of arrows
+// apart. Unless it's a loop or goes next door, it may only turn inward, or it could hit a room.
+fn End.aim(self, room_count: Size) -> F64 {
+  if @from == @to { return @angle }
+  turned = @angle.clamp(@facing - 0.3, @facing + 0.3)
+  if are_neighbors(@from, @to, room_count) or turned.abs() < @facing.abs() {
+    turned
+  } else {
+    @facing
+  }
+}
+
+fn are_neighbors(one: Size, other: Size, room_count: Size) -> Bool {
+  (one + 1) % room_count == other or (other + 1) % room_count == one
 }
 
 // The arrows that leave or enter a room, each facing the room at its other end.
@@ -81,7 +91,7 @@ fn way_to(there: Size, here: Size, room_count: Size) -> F64 {
   if here == there { return pi }
   places = (there - here).floor_mod(room_count)
   straight = pi * (F64(places) / F64(room_count) - 0.5)
-  if places == 1 or places == room_count - 1 { straight } else { 0.5 * straight }
+  if are_neighbors(here, there, room_count) { straight } else { 0.5 * straight }
 }
 
 // Pushes apart the ends that are too close, and keeps their order.
@@ -122,6 +132,12 @@ pub fn Arrow.head(self, color: Str) -> Html {
   """
     <path d="M{pair(@tip)}L{pair(base + side)} {pair(base - side)}z" fill="{color}"/>
     """
+}
+
+// The arrow in its door's color, with the door.
+pub fn Arrow.bold(self, rooms: Ring) -> Html {
+  color = art.color(@door)
+  Html.join([@line(color, 3.5), @head(color), rooms.draw_door(@from, @angle, @door)])
 }
 
 fn pair(point: Point) -> Text { "{number(point.x)},{number(point.y)}" }

@@ -48,7 +48,7 @@ pub fn framed(picture: Picture) -> Html {
     """
 }
 
-// The paintings differ in outline, and leave red and blue to the doors.
+// The paintings differ in outline and tone, and leave red and blue to the doors.
 fn painting(picture: Picture) -> Html {
   match picture {
     :sun => """
@@ -71,7 +71,7 @@ fn painting(picture: Picture) -> Html {
       <path d="M-15 6H15L9 14H-9z" fill="#6d4a2b"/>
       """
     :bell => """
-      <path d="M0-13C10-13 6 2 14 9H-14C-6 2-10-13 0-13z" fill="#55504a"/>
+      <path d="M0-13C10-13 6 2 14 9H-14C-6 2-10-13 0-13z" fill="#f3e2ae" stroke="#55504a" stroke-width="2" stroke-linejoin="round"/>
       <circle cy="12" r="3.5" fill="#55504a"/><circle cy="-14" r="2.5" fill="#55504a"/>
       """
   }

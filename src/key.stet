@@ -1,38 +1,100 @@
-// The key: the real map.
+// The key: the real map, and then each diary traced over it.
 import markup
 import vectors { vec2 }
 import ./arrows { Arrow }
-import ./art { at, color, framed, label }
-import ./hotel { Hotel }
+import ./art { at, framed, label }
+import ./hotel { Diary, Hotel }
 import ./page
 import ./puzzle { Puzzle, Recipe }
 import ./ring { Ring, room_radius }
+import ./strip
+import ./trace
+import ./wording { guest_name, room_name }
 
 const panel_width = 400.0
+const heading_height = 26.0
+const gutter = 24.0
+const steps_per_line = 6
+const strip_scale = 0.8
+
+data Panel { drawing: Html, height: F64 }
 
 pub fn svg(made: Puzzle, recipe: Recipe) -> Text {
-  body = fitted(made.answer, whole_map(made.answer, arrows.lay_out(made.answer)))
-  page.svg("The key", recipe, panel_width, panel_width, body)
+  all_arrows = arrows.lay_out(made.answer)
+  var panels: List<Panel> = [map_panel(made.answer, all_arrows)]
+  for index, diary in made.diaries {
+    panels.push(diary_panel(guest_name(index), diary, made.answer, all_arrows))
+  }
+
+  // A grid that's up to one row longer than it's wide is about the shape of the page.
+  var columns = 2
+  while columns * (columns + 1) < panels.size { columns += 1 }
+
+  var parts = List<Html>(), y = 0.0
+  for row in panels.chunks(columns) {
+    var height = 0.0
+    for panel in row { height = max(height, panel.height) }
+    for column, panel in row {
+      place = vec2(F64(column) * (panel_width + gutter), y)
+      parts.push(at(place, Html.join([border(height), panel.drawing])))
+    }
+
+    y += height + gutter
+  }
+
+  width = F64(columns) * (panel_width + gutter) - gutter
+  page.svg("The key", recipe, width, y - gutter, Html.join(parts))
 }
 
-// Shrinks a map into a panel's square, with space for a loop outside any room.
-fn fitted(answer: Hotel, map: Html) -> Html {
-  reach = Ring { room_count: answer.rooms.size }.radius() + room_radius + 56.0
-  at(vec2(panel_width / 2.0, panel_width / 2.0), map, scale: panel_width / (2.0 * reach))
-}
-
-fn whole_map(answer: Hotel, all: [Arrow]) -> Html {
+fn map_panel(answer: Hotel, all_arrows: [Arrow]) -> Panel {
   rooms = Ring { room_count: answer.rooms.size }
-  var parts = List<Html>()
-  for index, room in answer.rooms { parts.push(rooms.draw_room(index, framed(room.picture))) }
-  for arrow in all { parts.push(bold_arrow(arrow, rooms)) }
-  Html.join(parts)
+  var map = List<Html>()
+  for index, room in answer.rooms { map.push(rooms.draw_room(index, framed(room.picture))) }
+  for arrow in all_arrows { map.push(arrow.bold(rooms)) }
+
+  below = heading_height + panel_width
+  parts = [
+    heading("The real map"),
+    fitted(answer, Html.join(map)),
+    at(
+      vec2(panel_width / 2.0, below + 10.0),
+      label("Each guest's walk is traced in yellow.", 15.0),
+    ),
+    at(vec2(panel_width / 2.0, below + 31.0), label("The numbers count the doors taken.", 15.0)),
+  ]
+
+  Panel { drawing: Html.join(parts), height: below + 50.0 }
 }
 
-fn bold_arrow(arrow: Arrow, rooms: Ring) -> Html {
-  Html.join([
-    arrow.line(color(arrow.door), 3.5),
-    arrow.head(color(arrow.door)),
-    rooms.draw_door(arrow.from, arrow.angle, arrow.door),
-  ])
+fn diary_panel(guest: Str, diary: Diary, answer: Hotel, all_arrows: [Arrow]) -> Panel {
+  route = answer.route(diary.doors())
+  solved = strip.draw(diary, steps_per_line, steps => label(room_name(route[steps]), 14.0))
+  corner = vec2(
+    (panel_width - strip_scale * strip.width(steps_per_line)) / 2.0,
+    heading_height + panel_width,
+  )
+
+  parts = [
+    heading("{guest}'s walk"),
+    fitted(answer, trace.draw(answer, all_arrows, diary)),
+    at(corner, solved, scale: strip_scale),
+  ]
+
+  height = corner.y + strip_scale * strip.height(diary, steps_per_line) + 6.0
+  Panel { drawing: Html.join(parts), height }
+}
+
+fn heading(words: Str) -> Html { at(vec2(16.0, 30.0), label(words, 20.0, "start")) }
+
+fn border(height: F64) -> Html {
+  """
+    <rect class="panel" width="{art.number(panel_width)}" height="{art.number(height)}" rx="6" fill="none" stroke="{art.faint}"/>
+    """
+}
+
+// Shrinks a map into the square below a panel's heading, with space for a loop outside any room.
+fn fitted(answer: Hotel, map: Html) -> Html {
+  reach = Ring { room_count: answer.rooms.size }.radius() + room_radius + 64.0
+  center = vec2(panel_width / 2.0, heading_height + panel_width / 2.0)
+  at(center, map, scale: panel_width / (2.0 * reach))
 }
