@@ -108,7 +108,8 @@ fn rival_behind(exit: Exit, sketch: Sketch, answer: Hotel, diaries: [Diary]) -> 
 
 type Move = give_up | hand_in | draw(Exit)
 
-// Any undrawn door would do. The one that holds up the most steps is the quickest to go wrong.
+// Any undrawn door would do. The one that holds up the most guests, and then the most steps, is the
+// quickest to go wrong.
 fn next_move(sketch: Sketch, diaries: [Diary]) -> Move {
   claim if result is :give_up {
     every other: Hotel {
@@ -118,16 +119,17 @@ fn next_move(sketch: Sketch, diaries: [Diary]) -> Move {
     }
   }
 
-  var waiting = List.filled(sketch.rooms.size, [0, 0])
-  var busiest = sketch.first_undrawn(), most = 0
+  var waiting = List.filled(sketch.rooms.size, [(0, 0), (0, 0)])
+  var busiest = sketch.first_undrawn(), most = (0, 0)
   for diary in diaries {
     match sketch.follow(diary) {
       :fits => {}
       :contradicts => return :give_up
       :stops(exit, steps_left) => {
-        edit steps = waiting[exit.room][Int(exit.door)]
-        steps += steps_left
-        if steps > most { (busiest, most) = (exit, steps) }
+        (guests, steps) = waiting[exit.room][Int(exit.door)]
+        held_up = (guests + 1, steps + steps_left)
+        waiting[exit.room][Int(exit.door)] = held_up
+        if held_up > most { (busiest, most) = (exit, held_up) }
       }
     }
   }
