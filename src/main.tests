@@ -1,5 +1,7 @@
 // These tests run the real main on a simulated machine.
-import server/scenarios { CommandResult, read_file, run_command, start_command, write_file }
+import server/scenarios {
+  CommandResult, check_concurrent, read_file, run_command, start_command, write_file,
+}
 
 // This puzzle was solved by hand. If it changes, clubs can't print keys for the sheets they have.
 const seed_1: Str = embed "../test/expected/seed-1.txt"
@@ -60,7 +62,7 @@ test "--out makes the folder, saves the pictures, and prints the same puzzle" wi
   })
 }
 
-test "a save that's cut short is finished by running it again" with scenarios {
+test "saving a puzzle again replaces its files" with scenarios {
   with_tool(() => {
     _ = run_command("--seed 1 --out whole")
     write_file("club/hotel-5-3-1-key.svg", "half a key")
@@ -68,6 +70,20 @@ test "a save that's cut short is finished by running it again" with scenarios {
     for name in ["hotel-5-3-1-key.svg", "hotel-5-3-1-sheet.svg"] {
       expect read_file("club/{name}") is some(svg) and read_file("whole/{name}") == svg
     }
+  })
+}
+
+test "no sheet is saved without its key" with scenarios {
+  with_tool(() => {
+    expect run_command("--seed 2 --out club/hotel-5-3-1-key.svg").exit_code == 0
+    expect run_command("--seed 1 --out club").exit_code == 1
+    expect read_file("club/hotel-5-3-1-sheet.svg") is none
+  })
+}
+
+test "two runs can save in one folder at the same time" with scenarios {
+  with_tool(() => {
+    check_concurrent("--rooms 3 --seed 1 --out club", "--rooms 3 --seed {each(1, 2)} --out club")
   })
 }
 
