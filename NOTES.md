@@ -15,3 +15,15 @@
 5. Nothing is spare: without any one diary, or its last step, another map would fit.
 6. The puzzle sheet doesn't give the map away, and the key traces the diaries that are on the sheet.
 7. The same seed and options give the same puzzle, so I can print its key later.
+
+## Other rules
+- Every room of the secret hotel can be reached from every other. A room's two doors lead to
+  different rooms, at most one door leads back into its own room, and the pictures are shared out
+  evenly. Puzzlers aren't told any of this and don't need it: maps that break it are ruled out too.
+- Trimming drops whole diaries and last steps. It doesn't look for the fewest clues possible.
+- Diaries are listed shortest first. The rooms are Lobby, 101, 102 and so on, in the order that the
+  diaries first enter them, and stand in the same places on the sheet and the key.
+- Doors are marked R and B, so that a black-and-white copy can be solved.
+- The seed is on the sheet, so a puzzler who has the program can print the answer.
+- `--out` makes its folder, replaces files of the same name, and names them on standard error. The
+  key is saved before the sheet, and the puzzle is printed only after both.
