@@ -17,7 +17,8 @@ pub fn gather(answer: Hotel, edit rng: Rng) -> List<Diary> {
 // Returns a walk that rules the rival out. The guest strolls first, since the shortest such walks
 // would never get far from the lobby, and the hotel wouldn't seem endless.
 fn walk_against(rival: Hotel, answer: Hotel, edit rng: Rng) -> List<Door> {
-  stroll = List.filled_by(rng.between(2, 6), _ => Door.all[rng.below(2)])
+  // `below` is promised to give the same numbers in later releases of Stet, and `between` isn't.
+  stroll = List.filled_by(2 + rng.below(5), _ => Door.all[rng.below(2)])
   here = answer.route(stroll)[stroll.size]
   there = rival.route(stroll)[stroll.size]
   if telling_walk(answer, here, rival, there) is some(rest) { return stroll + rest }

@@ -18,6 +18,15 @@ test "a seed always gives the same puzzle" with scenarios {
   })
 }
 
+test "the default number of pictures stays as it is" with scenarios {
+  with_tool(() => {
+    rooms = each(3..=10)
+    pictures = if rooms == 3 { 2 } else { 3 }
+    expect run_command("--rooms {rooms} --seed 1").stdout
+      .ends_with("\nhotel --rooms {rooms} --pictures {pictures} --seed 1\n")
+  })
+}
+
 test "the answer is printed only if it's asked for" with scenarios {
   with_tool(() => {
     expect run_command("--seed 1") == CommandResult { stdout: seed_1.cut_text("\nAnswer").0 }

@@ -36,7 +36,8 @@ pub fn Puzzle.of(answer: Hotel, diaries: [Diary]) -> Puzzle? {
 
 pub fn Puzzle.clues(self) -> Clues { Clues { room_count: @answer.rooms.size, diaries: @diaries } }
 
-pub fn make(recipe: Recipe) -> Puzzle {
+// It may not read the clock or anything else outside, so the puzzle depends on the recipe alone.
+pub fn make(recipe: Recipe) -> Puzzle uses nothing {
   claim result.answer.rooms.size == recipe.scale.rooms
 
   var rng = random.new(recipe.seed)
