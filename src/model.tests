@@ -14,6 +14,16 @@ pub fn fits(rooms: [Room], diaries: [Diary]) -> Bool {
   })
 }
 
+// The rooms that a guest can get to from this one.
+pub fn reachable(rooms: [Room], from: Size) -> Set<Size> {
+  var reached = Set.of([from])
+  for _ in rooms {
+    for at in reached.keys() { reached.extend([rooms[at].red, rooms[at].blue]) }
+  }
+
+  reached
+}
+
 // Whether some order of the rooms, with the lobby first, turns one map into the other. `names` is
 // the start of that order.
 pub fn is_same_map(one: [Room], other: [Room], names: [Size] = [0]) -> Bool {

@@ -1,3 +1,4 @@
+import ./hotel { Picture }
 import ./model
 import ./samples { diaries_of, hotel_of, ring }
 
@@ -28,6 +29,47 @@ test "a puzzle's diaries are true, use every door, and meet the rooms in order" 
 test "by trying every map, a puzzle of four rooms has one answer" {
   puzzle = make(Recipe { scale: Scale { rooms: 4, pictures: 2 }, seed: each(1, 2, 3) })
   expect not model.has_rival(puzzle.answer, puzzle.diaries)
+}
+
+// Calls `check` with a puzzle of each size that the program takes.
+fn at_every_size(check: fn(Scale, Puzzle)) {
+  rooms = each(3..=10)
+  pictures = each(2..=6)
+  if pictures >= rooms { return }
+  scale = Scale { rooms, pictures }
+  check(scale, make(Recipe { scale, seed: each(1, 2) }))
+}
+
+test "at every size, the pictures are shared out evenly" {
+  at_every_size((scale, puzzle) => {
+    counts = Picture.all
+      .map(picture => puzzle.answer.rooms.count(room => room.picture == picture))
+      .filter(count => count > 0)
+
+    expect counts.size == scale.pictures
+    expect counts.all(one => counts.all(other => one <= other + 1))
+  })
+}
+
+test "at every size, a room's doors differ, at most one loops, and no guest is shut in" {
+  at_every_size((_, puzzle) => {
+    rooms = puzzle.answer.rooms
+    expect rooms.all(room => room.red != room.blue)
+
+    var loops = 0
+    for at, room in rooms {
+      loops += [room.red, room.blue].count(to => to == at)
+      expect model.reachable(rooms, at).size == rooms.size
+    }
+
+    expect loops <= 1
+  })
+}
+
+test "at every size, the diaries are listed shortest first" {
+  at_every_size((_, puzzle) => {
+    expect puzzle.diaries.map(diary => diary.steps.size).is_sorted()
+  })
 }
 
 test "only a sound puzzle is accepted" {
