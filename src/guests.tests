@@ -1,18 +1,6 @@
 import ./model
-import ./samples { diaries_of, ring }
+import ./samples { diaries_of, ring, thinner }
 import ./wiring { Scale, wire }
-
-// Every set of diaries that has one diary or one last step fewer.
-fn thinner(diaries: [Diary]) -> List<List<Diary>> {
-  var sets = List<List<Diary>>()
-  for at, diary in diaries {
-    shorter = Diary { ..diary, steps: diary.steps[..diary.steps.size - 1] }
-    sets.push(diaries[..at] + diaries[at + 1..])
-    sets.push(diaries[..at] + [shorter] + diaries[at + 1..])
-  }
-
-  sets
-}
 
 test "by trying every map, the diaries are enough and nothing is spare" {
   var rng = random.new(each(0..20))

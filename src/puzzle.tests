@@ -1,6 +1,6 @@
 import ./hotel { Picture }
 import ./model
-import ./samples { diaries_of, hotel_of, ring }
+import ./samples { diaries_of, hotel_of, ring, thinner }
 
 type SmallScale = Scale where it.rooms <= 7
 
@@ -38,6 +38,18 @@ fn at_every_size(check: fn(Scale, Puzzle)) {
   if pictures >= rooms { return }
   scale = Scale { rooms, pictures }
   check(scale, make(Recipe { scale, seed: each(1, 2) }))
+}
+
+// The program's own search suggests each other map, and the model judges it.
+test "at every size, another map fits without any one diary or last step" {
+  at_every_size((scale, puzzle) => {
+    answer = puzzle.answer
+    for fewer in thinner(puzzle.diaries) {
+      other = find_rival(answer, fewer) else panic("a clue was spare")
+      expect other.rooms.size <= scale.rooms and model.fits(other.rooms, fewer)
+      expect not model.fits(other.rooms, puzzle.diaries)
+    }
+  })
 }
 
 test "at every size, the pictures are shared out evenly" {

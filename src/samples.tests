@@ -16,3 +16,15 @@ pub fn doors(walk: Str) -> List<Door> {
 pub fn diaries_of(hotel: Hotel, walks: [Str]) -> List<Diary> {
   walks.map(walk => hotel.diary(doors(walk)))
 }
+
+// Every set of diaries that has one diary or one last step fewer.
+pub fn thinner(diaries: [Diary]) -> List<List<Diary>> {
+  var sets = List<List<Diary>>()
+  for at, diary in diaries {
+    shorter = Diary { ..diary, steps: diary.steps[..diary.steps.size - 1] }
+    sets.push(diaries[..at] + diaries[at + 1..])
+    sets.push(diaries[..at] + [shorter] + diaries[at + 1..])
+  }
+
+  sets
+}
