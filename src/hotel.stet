@@ -94,7 +94,7 @@ pub fn Hotel.is_every_door_used(self, diaries: [Diary]) -> Bool {
 
 // Whether `other` is this same map, with each room r called `names[r]`. The lobby keeps its name.
 pub fn Hotel.is_renamed_as(self, other: Hotel, names: [Size]) -> Bool {
-  claim if result { is_renaming(self, other, names) }
+  claim result == is_renaming(self, other, names)
 
   if other.rooms.size != @rooms.size or names.size != @rooms.size { return false }
   if names[lobby] != lobby { return false }

@@ -96,4 +96,8 @@ test "only a sound puzzle is accepted" {
   // Nor has one room a rival, even though a door is never used.
   single = hotel_of([(:sun, 0, 0)])
   expect Puzzle.of(single, diaries_of(single, ["r"])) is none
+
+  // A room that can't be reached is refused before the search, which couldn't name it.
+  walled_off = hotel_of([(:sun, 0, 0), (:moon, 0, 1)])
+  expect Puzzle.of(walled_off, diaries_of(walled_off, ["rb"])) is none
 }

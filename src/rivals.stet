@@ -1,8 +1,7 @@
 // The search for a rival: a map that a puzzler could hand in in place of the answer.
-import ./hotel { Diary, Hotel, Picture, lobby }
+import ./hotel { Diary, Door, Hotel, Picture, lobby }
 import ./rules { are_names, fits_all, is_renaming, is_rival, is_same_map }
 import ./sketch { Exit, Sketch }
-import ./walks { walk_to }
 
 // No way of finishing the sketch gives a rival.
 spec fn is_dead_end(sketch: Sketch, answer: Hotel, diaries: [Diary]) -> Bool {
@@ -14,9 +13,10 @@ spec fn is_dead_end(sketch: Sketch, answer: Hotel, diaries: [Diary]) -> Bool {
 }
 
 // Returns a map that fits the diaries, has no more rooms than the answer, and isn't just the answer
-// with its rooms renamed.
+// with its rooms renamed. The answer's rooms must all be reachable from its lobby.
 pub fn find_rival(answer: Hotel, diaries: [Diary]) -> Hotel? {
-  // The search misses nothing.
+  // The search makes nothing up, and misses nothing.
+  claim if result is some(rival) { is_rival(rival, answer, diaries) }
   claim if result is none {
     every other: Hotel { not is_rival(other, answer, diaries) }
   }
@@ -31,6 +31,8 @@ pub fn find_rival(answer: Hotel, diaries: [Diary]) -> Hotel? {
 // Tries every way to finish the sketch. Rooms are numbered in the order that they're drawn, so no
 // map is tried again under other names.
 fn rival_from(sketch: Sketch, answer: Hotel, diaries: [Diary]) -> Hotel? {
+  proved require sketch.rooms.size <= answer.rooms.size
+  claim if result is some(rival) { is_rival(rival, answer, diaries) }
   claim if result is none { is_dead_end(sketch, answer, diaries) }
 
   match next_move(sketch, diaries) {
@@ -60,6 +62,8 @@ fn rival_from(sketch: Sketch, answer: Hotel, diaries: [Diary]) -> Hotel? {
 // A door leads either to a room that's drawn already, or to a new one.
 fn rival_behind(exit: Exit, sketch: Sketch, answer: Hotel, diaries: [Diary]) -> Hotel? {
   require exit.room < sketch.rooms.size
+  proved require sketch.rooms.size <= answer.rooms.size
+  claim if result is some(rival) { is_rival(rival, answer, diaries) }
   claim if result is none { is_dead_end(sketch, answer, diaries) }
 
   for room in 0..sketch.rooms.size {
@@ -119,9 +123,23 @@ fn next_move(sketch: Sketch, diaries: [Diary]) -> Move {
     }
   }
 
+  claim if result is :hand_in {
+    every hotel: Hotel {
+      every names: List<Size> {
+        if sketch.shows(hotel, names) { fits_all(hotel, diaries) }
+      }
+    }
+  }
+
   var waiting = List.filled(sketch.rooms.size, [(0, 0), (0, 0)])
   var busiest = sketch.first_undrawn(), most = (0, 0)
-  for diary in diaries {
+  for at, diary in diaries {
+    invariant if busiest is none {
+      most == (0, 0) and every done in diaries[..at] { sketch.follow(done) is :fits }
+    }
+
+    invariant every row in waiting { row[0].0 >= 0 and row[1].0 >= 0 }
+
     match sketch.follow(diary) {
       :fits => {}
       :contradicts => return :give_up
@@ -137,17 +155,39 @@ fn next_move(sketch: Sketch, diaries: [Diary]) -> Move {
   if busiest is some(exit) { :draw(exit) } else { :hand_in }
 }
 
-// A walk leads to the same room on both maps if they're the same, which shows what it's called.
-fn is_answer(found: Hotel, answer: Hotel) -> Bool {
-  claim if result { is_same_map(answer, found) }
+// Each name that's been worked out is the one that any renaming of the answer as `found` must use.
+spec fn are_forced(names: [Size?], answer: Hotel, found: Hotel) -> Bool {
+  names.size == answer.rooms.size and every renaming: List<Size> {
+    if is_renaming(answer, found, renaming) {
+      every room, known in names {
+        if known is some(name) { name == renaming[room] }
+      }
+    }
+  }
+}
 
-  var names = List<Size>()
-  for room in 0..answer.rooms.size {
-    walk = walk_to(answer, lobby, reached => reached == room) else return false
-    names.push(found.route(walk)[walk.size])
+// A door leads to the same room on both maps if they're the same, which shows what it's called.
+fn is_answer(found: Hotel, answer: Hotel) -> Bool {
+  claim result == is_same_map(answer, found)
+
+  var names = List<Size?>.filled(answer.rooms.size, none), pending: List<Size> = [lobby]
+  names[lobby] = lobby
+  while pending.pop() is some(room) {
+    invariant are_forced(names, answer, found)
+
+    name = names[room] else panic("a room is named before its doors are tried")
+    for door in Door.all {
+      invariant are_forced(names, answer, found) and names[room] == name
+
+      next = answer.rooms[room].behind(door)
+      if names[next] is none {
+        names[next] = found.rooms[name].behind(door)
+        pending.push(next)
+      }
+    }
   }
 
-  answer.is_renamed_as(found, names)
+  answer.is_renamed_as(found, names.map(name => name else panic("every room can be reached")))
 }
 
 proof fn names_need_rooms(names: [Size], count: Int, hotel: Hotel) {

@@ -97,12 +97,26 @@ pub fn Sketch.follow(self, diary: Diary) -> Trail {
     }
   }
 
+  // Nor can it spoil a diary that fits.
+  claim if result is :fits {
+    every hotel: Hotel {
+      every names: List<Size> {
+        if @shows(hotel, names) { is_true(diary, hotel) }
+      }
+    }
+  }
+
   if @rooms[lobby].picture != diary.lobby_picture { return :contradicts }
   var here = lobby
   for at, step in diary.steps {
     invariant every hotel: Hotel {
       every names: List<Size> {
-        if @shows(hotel, names) { room_after(hotel, diary.steps, at) == names[here] }
+        if @shows(hotel, names) {
+          room_after(hotel, diary.steps, at) == names[here] and every done in 0..at {
+            hotel.rooms[room_after(hotel, diary.steps, done + 1)].picture
+              == diary.steps[done].picture
+          }
+        }
       }
     }
 
@@ -128,6 +142,7 @@ pub fn Sketch.first_undrawn(self) -> Exit? {
 pub fn Sketch.finished(self) -> Hotel {
   require @first_undrawn() is none
   claim result.rooms.size == @rooms.size
+  claim any names: List<Size> { @shows(result, names) }
   claim every hotel: Hotel {
     every names: List<Size> {
       if @shows(hotel, names) and hotel.rooms.size == @rooms.size {
@@ -142,5 +157,6 @@ pub fn Sketch.finished(self) -> Hotel {
     blue: room.blue else panic("every blue door is drawn"),
   })
 
+  prove @shows(Hotel { rooms }, range_list(0, rooms.size))
   Hotel { rooms }
 }
