@@ -70,3 +70,30 @@ pub spec fn is_rival(other: Hotel, answer: Hotel, diaries: [Diary]) -> Bool {
     and fits_all(other, diaries)
     and not is_same_map(answer, other)
 }
+
+pub spec fn has_rival(answer: Hotel, diaries: [Diary]) -> Bool {
+  any other: Hotel { is_rival(other, answer, diaries) }
+}
+
+pub spec fn without_last_step(diary: Diary) -> Diary {
+  Diary { ..diary, steps: diary.steps[..max(diary.steps.size - 1, 0)] }
+}
+
+// Without this diary, another map would fit.
+pub spec fn needs_diary(answer: Hotel, diaries: [Diary], at: Int) -> Bool {
+  0 <= at < diaries.size and has_rival(answer, diaries.without(at))
+}
+
+// Without this diary's last step, if it has any steps, another map would fit.
+pub spec fn needs_last_step(answer: Hotel, diaries: [Diary], at: Int) -> Bool {
+  0 <= at < diaries.size
+    and if diaries[at].steps.size > 0 {
+      has_rival(answer, diaries.with_item_at(at, without_last_step(diaries[at])))
+    }
+}
+
+pub spec fn has_nothing_spare(answer: Hotel, diaries: [Diary]) -> Bool {
+  every at in 0..diaries.size {
+    needs_diary(answer, diaries, at) and needs_last_step(answer, diaries, at)
+  }
+}
