@@ -1,9 +1,14 @@
 // A finished puzzle. The only way to get one is through `Puzzle.of`, which checks it.
+part proofs/puzzle
+
 import random
 import ./guests
 import ./hotel { Diary, Hotel, Room }
 import ./rivals { find_rival }
-import ./rules { fits_all, is_same_map, uses_every_door }
+import ./rules {
+  fits_all, has_nothing_spare, has_rival, is_rival, is_same_map, needs_diary, needs_last_step,
+  same_map_is_transitive, uses_every_door, without_last_step,
+}
 import ./wiring { Scale, wire }
 
 // All that it takes to make the same puzzle again.
@@ -39,15 +44,23 @@ pub fn Puzzle.clues(self) -> Clues { Clues { room_count: @answer.rooms.size, dia
 // It may not read the clock or anything else outside, so the puzzle depends on the recipe alone.
 pub fn make(recipe: Recipe) -> Puzzle uses nothing {
   claim result.answer.rooms.size == recipe.scale.rooms
+  claim has_nothing_spare(result.answer, result.diaries)
 
   var rng = random.new(recipe.seed)
   secret = wire(recipe.scale, edit rng)
   var diaries = guests.gather(secret, edit rng)
   guests.trim(secret, edit diaries)
+  spec trimmed = diaries
   diaries.sort_by(diary => diary.steps.size)
+  proof order_is_ignored(secret, trimmed, diaries)
 
-  Puzzle.of(in_order_of_visits(secret, diaries), diaries)
+  made = Puzzle.of(in_order_of_visits(secret, diaries), diaries)
     else panic("the diaries pin the hotel down")
+
+  // The renumbered map fits, and the secret one has no rival, so they're the same map.
+  prove is_same_map(secret, made.answer)
+  proof names_are_ignored(secret, made.answer, diaries)
+  made
 }
 
 // Numbers the rooms in the order that the diaries first enter them, as a puzzler is likely to.

@@ -1,6 +1,6 @@
 // The search for a rival: a map that a puzzler could hand in in place of the answer.
 import ./hotel { Diary, Door, Hotel, Picture, lobby }
-import ./rules { are_names, fits_all, is_renaming, is_rival, is_same_map }
+import ./rules { are_names, fits_all, is_renaming, is_rival, is_same_map, same_map_is_transitive }
 import ./sketch { Exit, Sketch }
 
 // No way of finishing the sketch gives a rival.
@@ -195,20 +195,4 @@ proof fn names_need_rooms(names: [Size], count: Int, hotel: Hotel) {
   claim count <= hotel.rooms.size
 
   pigeonhole_in_range(names, name => name, 0, hotel.rooms.size)
-}
-
-proof fn same_map_is_transitive(first: Hotel, second: Hotel, third: Hotel) {
-  require is_same_map(first, second), is_same_map(second, third)
-  claim is_same_map(first, third)
-
-  prove every names: List<Size> {
-    every later: List<Size> {
-      if is_renaming(first, second, names) and is_renaming(second, third, later) {
-        is_same_map(first, third)
-      }
-    }
-  } by {
-    both = names.map(name => later[name])
-    prove is_renaming(first, third, both)
-  }
 }

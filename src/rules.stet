@@ -97,3 +97,19 @@ pub spec fn has_nothing_spare(answer: Hotel, diaries: [Diary]) -> Bool {
     needs_diary(answer, diaries, at) and needs_last_step(answer, diaries, at)
   }
 }
+
+pub proof fn same_map_is_transitive(first: Hotel, second: Hotel, third: Hotel) {
+  require is_same_map(first, second), is_same_map(second, third)
+  claim is_same_map(first, third)
+
+  prove every names: List<Size> {
+    every later: List<Size> {
+      if is_renaming(first, second, names) and is_renaming(second, third, later) {
+        is_same_map(first, third)
+      }
+    }
+  } by {
+    both = names.map(name => later[name])
+    prove is_renaming(first, third, both)
+  }
+}
