@@ -33,8 +33,11 @@ fn paragraph(words: Str) -> Text {
   wrapping.at_spaces(words, page_width, word => F64(word.size)).join("\n") + "\n"
 }
 
+// Even a name that fills the column has a space after it.
+fn name_column(guest: Str) -> Text { "{guest} ".pad_end(name_width) }
+
 fn diary_lines(guest: Str, diary: Diary) -> Text {
-  var text = guest.pad_end(name_width) + diary.lobby_picture.name
+  var text = name_column(guest) + diary.lobby_picture.name
   for at, step in diary.steps {
     if at > 0 and at % steps_per_line == 0 {
       text += "\n" + " ".repeat(name_width + diary.lobby_picture.name.size)
@@ -47,7 +50,7 @@ fn diary_lines(guest: Str, diary: Diary) -> Text {
 }
 
 fn route_line(guest: Str, answer: Hotel, diary: Diary) -> Text {
-  guest.pad_end(name_width) + answer.route(diary.doors()).map(room_name).join(" ") + "\n"
+  name_column(guest) + answer.route(diary.doors()).map(room_name).join(" ") + "\n"
 }
 
 fn map_table(rows: [List<Text>]) -> Text {

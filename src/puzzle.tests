@@ -1,6 +1,6 @@
 import ./hotel { Picture }
 import ./model
-import ./samples { diaries_of, hotel_of, ring, thinner }
+import ./samples { at_every_size, diaries_of, hotel_of, ring, thinner }
 
 type SmallScale = Scale where it.rooms <= 7
 
@@ -29,15 +29,6 @@ test "a puzzle's diaries are true, use every door, and meet the rooms in order" 
 test "by trying every map, a puzzle of four rooms has one answer" {
   puzzle = make(Recipe { scale: Scale { rooms: 4, pictures: 2 }, seed: each(1, 2, 3) })
   expect not model.has_rival(puzzle.answer, puzzle.diaries)
-}
-
-// Calls `check` with a puzzle of each size that the program takes.
-fn at_every_size(check: fn(Scale, Puzzle)) {
-  rooms = each(3..=10)
-  pictures = each(2..=6)
-  if pictures >= rooms { return }
-  scale = Scale { rooms, pictures }
-  check(scale, make(Recipe { scale, seed: each(1, 2) }))
 }
 
 // The program's own search suggests each other map, and the model judges it.

@@ -1,5 +1,7 @@
 // Hotels and walks that several test files use.
 import ./hotel { Diary, Door, Hotel, Picture, Room }
+import ./puzzle { Puzzle, Recipe, make }
+import ./wiring { Scale }
 
 pub fn hotel_of(rooms: [(Picture, Size, Size)]) -> Hotel {
   Hotel { rooms: rooms.map(((picture, red, blue)) => Room { picture, red, blue }) }
@@ -27,4 +29,13 @@ pub fn thinner(diaries: [Diary]) -> List<List<Diary>> {
   }
 
   sets
+}
+
+// Calls `check` with a puzzle of each size that the program takes.
+pub fn at_every_size(check: fn(Scale, Puzzle)) {
+  rooms = each(3..=10)
+  pictures = each(2..=6)
+  if pictures >= rooms { return }
+  scale = Scale { rooms, pictures }
+  check(scale, make(Recipe { scale, seed: each(1, 2) }))
 }
