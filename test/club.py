@@ -6,6 +6,11 @@ import subprocess
 # Every number of rooms and of pictures that the program takes.
 SIZES = [(rooms, pictures) for rooms in range(3, 11) for pictures in range(2, min(rooms, 7))]
 
+# Two puzzles of each size. Then, of a thousand seeds at each size, those with the most diaries, the
+# longest diary, the longest sheet, and the most steps through one door.
+SAMPLES = [(*size, seed) for size in SIZES for seed in (1, 2)] + [
+    (10, 2, 926), (10, 2, 244), (10, 2, 740), (10, 3, 703), (4, 2, 27)]
+
 
 def command(rooms, pictures, seed):
     return f"hotel --rooms {rooms} --pictures {pictures} --seed {seed}"
@@ -27,3 +32,19 @@ def printed_answer(text):
     """Returns each room's name and picture, and the names of the rooms behind its two doors."""
     table = text.split("\nAnswer\n\n")[1].split("\n\n")[0]
     return [row.split() for row in table.splitlines()[1:]]
+
+
+def save(rooms, pictures, seed):
+    """Returns what's printed with the answer, and the paths of the sheet and the key."""
+    text = run(command(rooms, pictures, seed) + " --answer --out club")
+    name = f"club/hotel-{rooms}-{pictures}-{seed}"
+    return text, f"{name}-sheet.svg", f"{name}-key.svg"
+
+
+def try_each(puzzles, check):
+    """Calls `check` with each puzzle's rooms, pictures and seed, and names the one that fails."""
+    for puzzle in puzzles:
+        try:
+            check(*puzzle)
+        except Exception as failure:
+            raise AssertionError(command(*puzzle)) from failure
