@@ -24,6 +24,8 @@
 - Diaries are listed shortest first. The rooms are Lobby, 101, 102 and so on, in the order that the
   diaries first enter them, and stand in the same places on the sheet and the key.
 - Doors are marked R and B, so that a black-and-white copy can be solved.
+- In the key, step numbers are drawn smaller where they'd otherwise hide a door, a picture, other
+  numbers or the head of an arrow that the guest took.
 - The seed is on the sheet, so a puzzler who has the program can print the answer.
 - `--out` makes its folder, replaces files of the same name, and names them on standard error. The
   key is saved before the sheet, and the puzzle is printed only after both.

@@ -2,6 +2,7 @@
 import markup
 import math { pi }
 import ./art { Point, number }
+import ./bounds { Bounds }
 import ./hotel { Door, Hotel }
 import ./ring { Ring }
 
@@ -126,11 +127,22 @@ pub fn Arrow.line(self, color: Str, thickness: F64) -> Html {
     """
 }
 
-pub fn Arrow.head(self, color: Str) -> Html {
+// The two corners of the arrowhead, other than its tip.
+fn Arrow.barbs(self) -> (Point, Point) {
   base = @curve[3]
   side = (@tip - base).perpendicular().scale(0.55)
+  (base + side, base - side)
+}
+
+pub fn Arrow.head_bounds(self) -> Bounds {
+  (one, other) = @barbs()
+  Bounds.of_triangle(@tip, one, other)
+}
+
+pub fn Arrow.head(self, color: Str) -> Html {
+  (one, other) = @barbs()
   """
-    <path d="M{pair(@tip)}L{pair(base + side)} {pair(base - side)}z" fill="{color}"/>
+    <path d="M{pair(@tip)}L{pair(one)} {pair(other)}z" fill="{color}"/>
     """
 }
 

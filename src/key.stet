@@ -6,7 +6,7 @@ import ./art { at, framed, label }
 import ./hotel { Diary, Hotel }
 import ./page
 import ./puzzle { Puzzle, Recipe }
-import ./ring { Ring, room_radius }
+import ./ring { Ring }
 import ./strip
 import ./trace
 import ./wording { guest_name, room_name }
@@ -92,9 +92,9 @@ fn border(height: F64) -> Html {
     """
 }
 
-// Shrinks a map into the square below a panel's heading, with space for a loop outside any room.
+// Shrinks a map into the square below a panel's heading.
 fn fitted(answer: Hotel, map: Html) -> Html {
-  reach = Ring { room_count: answer.rooms.size }.radius() + room_radius + 64.0
+  reach = Ring { room_count: answer.rooms.size }.reach()
   center = vec2(panel_width / 2.0, heading_height + panel_width / 2.0)
   at(center, map, scale: panel_width / (2.0 * reach))
 }

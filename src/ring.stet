@@ -4,6 +4,7 @@ import markup
 import math { tau }
 import vectors { vec2 }
 import ./art { Point, at, label }
+import ./bounds { Bounds }
 import ./hotel { Door, lobby }
 import ./wording { room_name }
 
@@ -12,6 +13,9 @@ pub const room_radius = 48.0
 pub data Ring { room_count: Size }
 
 pub fn Ring.radius(self) -> F64 { 70.0 + 24.0 * F64(@room_count) }
+
+// How far the key's map may reach from its center, with space for a loop outside any room.
+pub fn Ring.reach(self) -> F64 { @radius() + room_radius + 64.0 }
 
 // The unit vector from a room toward the ring's center, turned clockwise by `angle`.
 pub fn Ring.heading(self, room: Size, angle: F64) -> Point {
@@ -26,8 +30,19 @@ pub fn Ring.outside(self, room: Size, angle: F64, distance: F64) -> Point {
   @center_of(room) + @heading(room, angle).scale(room_radius + distance)
 }
 
+fn Ring.door_place(self, room: Size, angle: F64) -> Point { @outside(room, angle, 5.0) }
+
+pub fn Ring.door_bounds(self, room: Size, angle: F64) -> Bounds {
+  Bounds.around(@door_place(room, angle), 18.0, 28.0)
+}
+
+// Around a room's picture and name.
+pub fn Ring.contents_bounds(self, room: Size) -> Bounds {
+  Bounds.around(@center_of(room), 40.0, 62.0)
+}
+
 pub fn Ring.draw_door(self, room: Size, angle: F64, door: Door) -> Html {
-  at(@outside(room, angle, 5.0), art.door_icon(door))
+  at(@door_place(room, angle), art.door_icon(door))
 }
 
 pub fn Ring.draw_room(self, room: Size, picture: Html, fill: Str = "#faf6ec") -> Html {

@@ -3,17 +3,25 @@ import markup
 import vectors { vec2 }
 import ./arrows { Arrow }
 import ./art { Point, at, color, framed, label, number }
-import ./hotel { Diary, Hotel }
+import ./bounds { Bounds }
+import ./hotel { Diary, Door, Hotel }
 import ./ring { Ring }
 
 const highlighter = "#ffeb99"
 const badge_height = 28.0
 
+// Where a badge may go along its arrow, and the sizes that it may have, each with the best first.
+const badge_places = [0.55, 0.48, 0.62, 0.41, 0.69, 0.34, 0.76, 0.27, 0.83, 0.2]
+const badge_scales = [1.0, 0.9, 0.8, 0.7, 0.6, 0.5, 0.4]
+
+// The numbers of the steps that go through one door.
+data Badge { numbers: Text, door: Door, place: Point, scale: F64 }
+
 // Highlights the doors that the guest took, and numbers each with its steps. The rest are gray.
 pub fn draw(answer: Hotel, arrows: [Arrow], diary: Diary) -> Html {
   rooms = Ring { room_count: answer.rooms.size }
   route = answer.route(diary.doors())
-  var under = List<Html>(), over = List<Html>(), badges = List<Html>(), places = List<Point>()
+  var under = List<Html>(), over = List<Html>(), badges = List<Badge>()
   taken = arrows.filter(arrow => not steps_through(arrow, route, diary).is_empty())
 
   for arrow in taken { under.push(arrow.line(highlighter, 20.0)) }
@@ -22,10 +30,8 @@ pub fn draw(answer: Hotel, arrows: [Arrow], diary: Diary) -> Html {
     if steps.is_empty() {
       under += [arrow.line(art.faint, 1.5), arrow.head(art.faint)]
     } else {
-      place = clearest_place(arrow, taken, places)
-      places.push(place)
       over.push(arrow.bold(rooms))
-      badges.push(at(place, badge(steps, arrow)))
+      badges.push(place_badge(steps, arrow, taken, badges, rooms))
     }
   }
 
@@ -34,7 +40,7 @@ pub fn draw(answer: Hotel, arrows: [Arrow], diary: Diary) -> Html {
     under.push(rooms.draw_room(index, framed(room.picture), fill))
   }
 
-  Html.join(under + over + badges)
+  Html.join(under + over + badges.map(badge => badge.draw()))
 }
 
 // The steps that go through the arrow's door, counting from 1.
@@ -47,26 +53,59 @@ fn steps_through(arrow: Arrow, route: [Size], diary: Diary) -> List<Int> {
   steps
 }
 
+// A badge is as large as it can be without hiding anything. That's full size, unless it has many
+// numbers or its arrow is short.
+fn place_badge(steps: [Int], arrow: Arrow, taken: [Arrow], badges: [Badge], rooms: Ring) -> Badge {
+  numbers = steps.map(step => "{step}").join(",")
+  map = Bounds.around(vec2(0.0, 0.0), 2.0 * rooms.reach(), 2.0 * rooms.reach())
+  in_use = taken.flat_map(each => [rooms.door_bounds(each.from, each.angle), each.head_bounds()])
+    + List.filled_by(rooms.room_count, room => rooms.contents_bounds(room))
+    + badges.map(badge => badge.bounds())
+
+  var choices = List<Badge>()
+  for scale in badge_scales {
+    choices =
+      badge_places.map(t => Badge { numbers, door: arrow.door, place: arrow.point(t), scale })
+    free = choices.filter(badge => {
+      bounds = badge.bounds()
+      map.holds(bounds) and not in_use.any(used => used.overlaps(bounds))
+    })
+
+    if not free.is_empty() { return clearest(free, arrow, taken, badges) }
+  }
+
+  clearest(choices, arrow, taken, badges)
+}
+
 // A badge on a crossing could belong to either arrow, so it goes where it's furthest from the other
 // arrows and badges. If several places are clear, it goes nearest the middle.
-fn clearest_place(arrow: Arrow, taken: [Arrow], badges: [Point]) -> Point {
+fn clearest(choices: [Badge], arrow: Arrow, taken: [Arrow], badges: [Badge]) -> Badge {
   others = taken.filter(other => other.from != arrow.from or other.door != arrow.door)
   lines = others.flat_map(other => List.filled_by(41, step => other.point(F64(step) / 40.0)))
   clearance_wanted = 1.2 * badge_height
-  places = [0.55, 0.48, 0.62, 0.41, 0.69, 0.34, 0.76, 0.27].map(t => arrow.point(t))
 
-  places.min_by(place => {
+  choices.min_by(choice => {
     var clearance = clearance_wanted
-    for point in lines { clearance = min(clearance, (place - point).length()) }
-    for other in badges { clearance = min(clearance, (place - other).length() / 2.0) }
+    for point in lines { clearance = min(clearance, (choice.place - point).length()) }
+    for other in badges {
+      clearance = min(clearance, (choice.place - other.place).length() / 2.0)
+    }
+
     -clearance
   }) else panic("there are places to choose from")
 }
 
-fn badge(steps: [Int], arrow: Arrow) -> Html {
-  numbers = steps.map(step => "{step}").join(",")
-  width = max(badge_height, 12.0 + 9.0 * F64(numbers.size))
-  """
-    <g class="steps" font-family="Helvetica, Arial, sans-serif" font-weight="bold"><rect x="{number(-width / 2.0)}" y="{number(-badge_height / 2.0)}" width="{number(width)}" height="{number(badge_height)}" rx="{number(badge_height / 2.0)}" fill="#fff" stroke="{color(arrow.door)}" stroke-width="2"/>{at(vec2(0.0, 6.5), label(numbers, 18.0))}</g>
+fn Badge.width(self) -> F64 { max(badge_height, 12.0 + 9.0 * F64(@numbers.size)) }
+
+// This includes the outline.
+fn Badge.bounds(self) -> Bounds {
+  Bounds.around(@place, @scale * (@width() + 2.0), @scale * (badge_height + 2.0))
+}
+
+fn Badge.draw(self) -> Html {
+  width = @width()
+  drawing: Html = """
+    <g class="steps" font-family="Helvetica, Arial, sans-serif" font-weight="bold"><rect x="{number(-width / 2.0)}" y="{number(-badge_height / 2.0)}" width="{number(width)}" height="{number(badge_height)}" rx="{number(badge_height / 2.0)}" fill="#fff" stroke="{color(@door)}" stroke-width="2"/>{at(vec2(0.0, 6.5), label(@numbers, 18.0))}</g>
     """
+  at(@place, drawing, scale: @scale)
 }

@@ -35,10 +35,39 @@ def check_sheet(page):
     check_apart(only(page.marks, "picture", "door", "rule"))
 
 
+def letter_of(door):
+    x, y = door.box.center
+    half = door.box.width / 4
+    return door._replace(box=Box(x - half, y - half, x + half, y + half))
+
+
+def check_panel(panel, marks):
+    for mark in marks:
+        assert panel.box.holds(mark.box), f"across a border: {mark}"
+    check_apart(only(marks, "picture", "text"))
+
+    # Doors and arrowheads share a round wall, where their corners can touch.
+    for door in only(marks, "door"):
+        for other in only(marks, "picture", "door", "text", "head"):
+            assert other is door or not other.box.overlaps(letter_of(door).box), f"{other} covers {door}"
+
+    # A badge holds its own numbers. It may hide part of a gray arrow, which the guest didn't take.
+    heads = [head for head in only(marks, "head") if head.value != paper.GRAY]
+    for badge in only(marks, "badge"):
+        under = [mark for mark in only(marks, "picture", "door", "text", "badge") + heads
+                 if mark is not badge and mark.box.overlaps(badge.box)]
+        assert [mark.kind for mark in under] == ["text"], f"{badge} covers {under}"
+
+
 def check_key(page):
     check_margins(page)
     check_rooms(page.marks)
-    check_apart(only(page.marks, "panel"))
+    panels = only(page.marks, "panel")
+    check_apart(panels)
+    check_apart([mark for mark in only(page.marks, "text") if not any(
+        panel.box.holds(mark.box) for panel in panels)] + panels)
+    for panel in panels:
+        check_panel(panel, [mark for mark in page.marks if mark.box.overlaps(panel.box)])
 
 
 def check(*puzzle):
@@ -47,4 +76,7 @@ def check(*puzzle):
     check_key(paper.read(key))
 
 
-try_each(SAMPLES, check)
+# In these, step numbers once hid an arrowhead, a door or other numbers, or crossed a border.
+CROWDED = [(8, 4, 30), (9, 2, 5), (10, 2, 30), (7, 3, 35), (5, 2, 2)]
+
+try_each(SAMPLES + CROWDED, check)

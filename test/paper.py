@@ -13,6 +13,8 @@ ON_SHAPES = {"class", "x", "y", "width", "height", "rx", "cx", "cy", "r", "d", "
 # The reader's font isn't known, so a letter is taken to be this many ems wide on average.
 LETTER_WIDTH = 0.52
 
+GRAY = "#b9b2a6"
+
 Shape = namedtuple("Shape", "tag look words x y scale")
 
 
