@@ -4,10 +4,13 @@
 It solves each sheet with a solver of its own, and compares that with the arrows in the key.
 """
 import math
-import os
 import re
-import subprocess
 import xml.etree.ElementTree as ET
+
+import paper
+from club import SAMPLES, command, printed_answer, printed_diaries, save, try_each
+from sight import (are_same_places, relative, room_at, room_name, take, take_diaries, take_near,
+                   take_rooms, words_of)
 
 SVG = "{http://www.w3.org/2000/svg}"
 DOORS = {"#cf3430": "red", "#2260b8": "blue"}
@@ -95,18 +98,62 @@ def read_map(drawing):
     return [icons(room)[0] for _, room in rooms], doors, steps
 
 
-def play(rooms, pictures, seed):
-    options = f"--rooms {rooms} --pictures {pictures} --seed {seed} --out club"
-    subprocess.run([os.environ["PROGRAM"], *options.split()], check=True, capture_output=True)
-    sheet, key = (ET.parse(f"club/hotel-{rooms}-{pictures}-{seed}-{page}.svg").getroot()
-                  for page in ("sheet", "key"))
+# Where the doors were on the first blank map that had this many rooms.
+BLANK_DOORS = {}
 
-    diaries = diaries_in(sheet)
+
+def take_blank_map(marks):
+    """Returns the rooms of a map that gives nothing away, even by where its doors are."""
+    rooms, pictures = take_rooms(marks)
+    assert set(pictures) == {"blank"} and len({room.value for room in rooms}) == 1
+    doors = take(marks, lambda mark: mark.kind == "door" and mark.box.top > rooms[0].box.top)
+    doors.sort(key=lambda door: (room_at(door.box.center, rooms), door.value))
+    assert [(room_at(door.box.center, rooms), door.value) for door in doors] == [
+        (room, door) for room in range(len(rooms)) for door in ("blue", "red")]
+    places = relative(doors, rooms)
+    assert are_same_places(places, BLANK_DOORS.setdefault(len(rooms), places))
+    return rooms
+
+
+def read_sheet(path):
+    """Returns the blank map's rooms, each guest's name and diary, and the rest of the words."""
+    marks = paper.read(path).marks
+    rooms = take_blank_map(marks)
+    guests = []
+    for icons, captions in take_diaries(marks):
+        assert captions == ["Lobby"] + [""] * (len(icons) // 2), captions
+        first = icons[0].box
+        [name] = take(marks, lambda mark: mark.kind == "text" and mark.box.right < first.left
+                      and first.top < mark.box.center[1] < first.bottom)
+        guests.append((name.value, [icon.value for icon in icons]))
+        for picture in icons[2::2]:
+            [_line] = take_near(marks, "rule", picture.box.center[0], picture.box.bottom, first.width)
+
+    # All that's left is words, and the line beside the subtitle.
+    assert [mark.kind for mark in marks if mark.kind != "text"] == ["rule"], marks
+    return rooms, guests, words_of(marks)
+
+
+def play(rooms, pictures, seed):
+    options = command(rooms, pictures, seed)
+    text, sheet_path, key_path = save(rooms, pictures, seed)
+    blank_rooms, guests, words = read_sheet(sheet_path)
+    assert len(blank_rooms) == rooms and guests == printed_diaries(text)
+    assert len({name for name, _ in guests}) == len(guests)
+    title, instructions, _, _, tip, *_ = (" ".join(block.split()) for block in text.split("\n\n"))
+    assert f" just {rooms} rooms" in instructions
+    assert words == f"{title} A puzzle in {rooms} rooms {instructions} {tip} {options}", words
+
+    key = ET.parse(key_path).getroot()
+    diaries = [diary for _, diary in guests]
     assert diaries == diaries_in(key), options
     assert len({diary[0] for diary in diaries}) == 1, options
-    [only] = solutions(diaries, rooms, [diaries[0][0]], {})
-    hung, doors = renumbered(diaries, *only)
+    [solution] = solutions(diaries, rooms, [diaries[0][0]], {})
+    hung, doors = renumbered(diaries, *solution)
     assert len(hung) == rooms and len(doors) == 2 * rooms, options
+    assert printed_answer(text) == [
+        [room_name(room), picture, room_name(doors[room, "red"]), room_name(doors[room, "blue"])]
+        for room, picture in enumerate(hung)]
 
     real, *traces = (each for each in key.iter() if placed(each, "room"))
     assert read_map(real) == (hung, doors, {}), options
@@ -125,6 +172,4 @@ def play(rooms, pictures, seed):
             str(100 + doors[door]) if doors[door] else "Lobby" for door in steps.values()], options
 
 
-for rooms in range(3, 11):
-    for pictures in range(2, min(rooms, 7)):
-        play(rooms, pictures, seed=1)
+try_each(SAMPLES, play)
