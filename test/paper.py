@@ -27,6 +27,10 @@ class Box(namedtuple("Box", "left top right bottom")):
     def width(self):
         return self.right - self.left
 
+    @property
+    def height(self):
+        return self.bottom - self.top
+
     def holds(self, other):
         return (self.left <= other.left and other.right <= self.right
                 and self.top <= other.top and other.bottom <= self.bottom)

@@ -1,28 +1,19 @@
 #!/usr/bin/env python3
-"""Plays the built program's puzzles as a club member would, from the SVG files alone.
+"""Plays the built program's puzzles as a club member would, from what the SVG files show.
 
-It solves each sheet with a solver of its own, and compares that with the arrows in the key.
+It solves each sheet with a solver of its own, and compares that with the printed answer and
+the arrows in the key.
 """
 import math
-import re
-import xml.etree.ElementTree as ET
 
 import paper
 from club import SAMPLES, command, printed_answer, printed_diaries, save, try_each
-from sight import (are_same_places, relative, room_at, room_name, take, take_diaries, take_near,
-                   take_rooms, words_of)
+from paper import GRAY, only
+from sight import (are_same_places, lines_of, relative, room_at, room_name, take, take_diaries,
+                   take_near, take_rooms, words_of)
 
-SVG = "{http://www.w3.org/2000/svg}"
 DOORS = {"#cf3430": "red", "#2260b8": "blue"}
-
-
-def icons(element):
-    classes = (each.get("class", "").split() for each in element.iter())
-    return [words[1] for words in classes if len(words) == 2]
-
-
-def diaries_in(page):
-    return [icons(each) for each in page.iter() if each.get("class") == "diary"]
+YELLOW = "#ffeb99"
 
 
 def solutions(diaries, limit, pictures, doors):
@@ -58,44 +49,6 @@ def renumbered(diaries, pictures, doors):
             names.setdefault(here, len(names))
     return ([pictures[room] for room in names],
             {(names[room], door): names[to] for (room, door), to in doors.items()})
-
-
-def points(text):
-    numbers = [float(each) for each in re.findall(r"-?[\d.]+", text)]
-    return list(zip(numbers[::2], numbers[1::2]))
-
-
-def placed(drawing, kind):
-    groups = [each for each in drawing if len(each) and each[0].get("class") == kind]
-    return [(points(each.get("transform"))[0], each[0]) for each in groups]
-
-
-def on_curve(curve, t):
-    weights = [(1 - t) ** 3, 3 * t * (1 - t) ** 2, 3 * t * t * (1 - t), t**3]
-    return [sum(w * point[axis] for w, point in zip(weights, curve)) for axis in (0, 1)]
-
-
-def read_map(drawing):
-    """Returns the pictures, where the colored arrows lead, and the step numbers that lie on them."""
-    rooms = placed(drawing, "room")
-    names = [room.find(f".//{SVG}text").text for _, room in rooms]
-    assert names == ["Lobby"] + [str(100 + room) for room in range(1, len(rooms))]
-
-    def nearest(point):
-        return min(range(len(rooms)), key=lambda room: math.dist(point, rooms[room][0]))
-
-    doors, curves, steps = {}, {}, {}
-    for line, head in zip(drawing, drawing[1:]):
-        if line.get("stroke") in DOORS:
-            curve = points(line.get("d"))
-            door = nearest(curve[0]), DOORS[line.get("stroke")]
-            doors[door], curves[door] = nearest(points(head.get("d"))[0]), curve
-    for place, badge in placed(drawing, "steps"):
-        door = min(curves, key=lambda door: min(
-            math.dist(place, on_curve(curves[door], t / 100)) for t in range(101)))
-        for step in badge.find(f".//{SVG}text").text.split(","):
-            steps[int(step)] = door
-    return [icons(room)[0] for _, room in rooms], doors, steps
 
 
 # Where the doors were on the first blank map that had this many rooms.
@@ -134,42 +87,116 @@ def read_sheet(path):
     return rooms, guests, words_of(marks)
 
 
+def take_arrows(marks, rooms):
+    """Returns the arrows that have doors, by the room and the door that each starts from."""
+    arrows = {}
+    for arrow in take(marks, lambda mark: mark.kind == "arrow" and mark.value in DOORS):
+        [door] = take_near(marks, "door", *arrow.points[0], rooms[0].box.width / 12)
+        start = room_at(arrow.points[0], rooms), door.value
+        assert door.value == DOORS[arrow.value] and start not in arrows, arrow
+        arrows[start] = arrow
+    return arrows
+
+
+def take_head(marks, arrow, rooms):
+    """Returns the room that the arrow points at."""
+    def base(head):
+        return [(one + other) / 2 for one, other in zip(*head.points[1:])]
+
+    [head] = take(marks, lambda mark: mark.kind == "head" and mark.value == arrow.value
+                  and math.dist(base(mark), arrow.points[-1]) < 0.5)
+    return room_at(head.points[0], rooms)
+
+
+def take_map(marks, blank_rooms):
+    """Returns all that one of the key's maps shows. A door is a room's number and a color."""
+    badges = [(badge, words_of(take_near(marks, "text", *badge.box.center, badge.box.height / 4)))
+              for badge in take(marks, lambda mark: mark.kind == "badge")]
+    rooms, pictures = take_rooms(marks)
+    assert are_same_places(relative(rooms, rooms), relative(blank_rooms, blank_rooms))
+    arrows = take_arrows(marks, rooms)
+
+    steps = []
+    for badge, numbers in badges:
+        door = min(arrows, key=lambda door: min(
+            math.dist(badge.box.center, point) for point in arrows[door].points))
+        assert badge.value == arrows[door].value, badge
+        steps += [(int(number), door) for number in numbers.split(",")]
+
+    gray = take(marks, lambda mark: mark.kind == "arrow" and mark.value == GRAY)
+    yellow = take(marks, lambda mark: mark.kind == "arrow" and mark.value == YELLOW)
+    door_along = {tuple(arrow.points): door for door, arrow in arrows.items()}
+    return {
+        "pictures": list(pictures),
+        "doors": {door: take_head(marks, arrow, rooms) for door, arrow in arrows.items()},
+        "gray arrows": sorted(
+            (room_at(arrow.points[0], rooms), take_head(marks, arrow, rooms)) for arrow in gray),
+        "yellow doors": {door_along[tuple(arrow.points)] for arrow in yellow},
+        "yellow rooms": {number for number, room in enumerate(rooms) if room.value == YELLOW},
+        "steps": sorted(steps),
+    }
+
+
+def check_trace(marks, blank_rooms, hung, doors, name, diary):
+    route, steps = [0], []
+    for number, door in enumerate(diary[1::2], 1):
+        steps.append((number, (route[-1], door)))
+        route.append(doors[route[-1], door])
+    taken = {door for _, door in steps}
+    assert take_map(marks, blank_rooms) == {
+        "pictures": hung,
+        "doors": {door: doors[door] for door in taken},
+        "gray arrows": sorted((door[0], to) for door, to in doors.items() if door not in taken),
+        "yellow doors": taken,
+        "yellow rooms": set(route),
+        "steps": steps,
+    }, name
+
+    [(icons, captions)] = take_diaries(marks)
+    assert [icon.value for icon in icons] == diary, name
+    assert captions == [room_name(room) for room in route], name
+    assert [mark.value for mark in marks] == [f"{name}'s walk"], marks
+
+
+def check_key(path, blank_rooms, hung, doors, guests, imprint):
+    marks = paper.read(path).marks
+    panels = [panel for row in lines_of(take(marks, lambda mark: mark.kind == "panel")) for panel in row]
+    real, *traces = [take(marks, lambda mark: panel.box.holds(mark.box)) for panel in panels]
+    assert words_of(marks) == f"Map the Endless Hotel The key {imprint}"
+
+    assert take_map(real, blank_rooms) == {
+        "pictures": hung, "doors": doors,
+        "gray arrows": [], "yellow doors": set(), "yellow rooms": set(), "steps": [],
+    }
+    assert only(real, "text") == real and words_of(real).startswith("The real map"), real
+    for trace, (name, diary) in zip(traces, guests, strict=True):
+        check_trace(trace, blank_rooms, hung, doors, name, diary)
+
+
 def play(rooms, pictures, seed):
-    options = command(rooms, pictures, seed)
-    text, sheet_path, key_path = save(rooms, pictures, seed)
-    blank_rooms, guests, words = read_sheet(sheet_path)
+    text, sheet, key = save(rooms, pictures, seed)
+    imprint = command(rooms, pictures, seed)
+
+    # The sheet sets the same puzzle as the printed text.
+    blank_rooms, guests, words = read_sheet(sheet)
     assert len(blank_rooms) == rooms and guests == printed_diaries(text)
     assert len({name for name, _ in guests}) == len(guests)
     title, instructions, _, _, tip, *_ = (" ".join(block.split()) for block in text.split("\n\n"))
     assert f" just {rooms} rooms" in instructions
-    assert words == f"{title} A puzzle in {rooms} rooms {instructions} {tip} {options}", words
+    assert words == f"{title} A puzzle in {rooms} rooms {instructions} {tip} {imprint}", words
 
-    key = ET.parse(key_path).getroot()
+    # It has one solution, which uses every room and every door.
     diaries = [diary for _, diary in guests]
-    assert diaries == diaries_in(key), options
-    assert len({diary[0] for diary in diaries}) == 1, options
+    assert len({diary[0] for diary in diaries}) == 1
     [solution] = solutions(diaries, rooms, [diaries[0][0]], {})
     hung, doors = renumbered(diaries, *solution)
-    assert len(hung) == rooms and len(doors) == 2 * rooms, options
+    assert len(hung) == rooms and len(doors) == 2 * rooms
+
+    # The printed answer and the key both show that solution.
     assert printed_answer(text) == [
         [room_name(room), picture, room_name(doors[room, "red"]), room_name(doors[room, "blue"])]
         for room, picture in enumerate(hung)]
-
-    real, *traces = (each for each in key.iter() if placed(each, "room"))
-    assert read_map(real) == (hung, doors, {}), options
-    assert len(traces) == len(diaries), options
-    for diary, trace in zip(diaries, traces):
-        here, steps = 0, {}
-        for step, door in enumerate(diary[1::2], 1):
-            steps[step] = here, door
-            here = doors[here, door]
-        taken = {door: doors[door] for door in steps.values()}
-        assert read_map(trace) == (hung, taken, steps), options
-
-        [strip] = [each for each in key.iter() if each.get("class") == "diary" and icons(each) == diary]
-        captions = [text.text for text in strip.iter(f"{SVG}text") if len(text.text) >= 3]
-        assert captions == ["Lobby"] + [
-            str(100 + doors[door]) if doors[door] else "Lobby" for door in steps.values()], options
+    check_key(key, blank_rooms, hung, doors, guests, imprint)
 
 
 try_each(SAMPLES, play)
