@@ -41,6 +41,12 @@ test "the last line makes a random puzzle again" with scenarios {
   })
 }
 
+test "with no seed, the puzzle isn't always the same" with scenarios {
+  with_tool(() => {
+    expect Set.of(List.filled_by(4, _ => run_command("").stdout)).size > 1
+  })
+}
+
 test "options out of range are refused" with scenarios {
   with_tool(() => {
     expect run_command("--rooms {each(2, 11)}") == refusal("--rooms must be 3 to 10")
