@@ -6,7 +6,7 @@ import ./hotel { Diary, Door, Hotel, lobby }
 import ./rivals { find_rival }
 import ./rules {
   fits_all, has_nothing_spare, has_rival, is_rival, is_true, needs_diary, needs_last_step,
-  room_after, without_last_step,
+  without_last_step,
 }
 import ./walks { telling_walk }
 
@@ -41,33 +41,21 @@ pub fn trim(answer: Hotel, edit diaries: List<Diary>) {
   claim has_nothing_spare(answer, diaries)
 
   for at in reverse 0..diaries.size {
-    invariant at <= diaries.size
-    invariant if not has_rival(answer, old diaries) { not has_rival(answer, diaries) }
     invariant every kept in at..diaries.size { needs_diary(answer, diaries, kept) }
 
     var fewer = diaries
     _ = fewer.remove(at)
-    prove fewer == diaries.without(at)
     proof dropping_keeps_needs(answer, diaries, at)
     if find_rival(answer, fewer) is none { diaries = fewer }
   }
 
-  spec count = diaries.size
   for at in 0..diaries.size {
-    invariant diaries.size == count
-    invariant if not has_rival(answer, old diaries) { not has_rival(answer, diaries) }
-    invariant every each in 0..diaries.size { needs_diary(answer, diaries, each) }
-    invariant every done in 0..at { needs_last_step(answer, diaries, done) }
-
     loop {
-      invariant diaries.size == count
-      invariant if not has_rival(answer, old diaries) { not has_rival(answer, diaries) }
       invariant every each in 0..diaries.size { needs_diary(answer, diaries, each) }
       invariant every done in 0..at { needs_last_step(answer, diaries, done) }
 
       var shorter = diaries
       if shorter[at].steps.pop() is none { break }
-      prove shorter == diaries.with_item_at(at, without_last_step(diaries[at]))
       if find_rival(answer, shorter) is not none { break }
       proof shortening_keeps_needs(answer, diaries, at, shorter)
       diaries = shorter

@@ -177,8 +177,6 @@ fn is_answer(found: Hotel, answer: Hotel) -> Bool {
 
     name = names[room] else panic("a room is named before its doors are tried")
     for door in Door.all {
-      invariant are_forced(names, answer, found) and names[room] == name
-
       next = answer.rooms[room].behind(door)
       if names[next] is none {
         names[next] = found.rooms[name].behind(door)

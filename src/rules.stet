@@ -71,6 +71,7 @@ pub spec fn is_rival(other: Hotel, answer: Hotel, diaries: [Diary]) -> Bool {
     and not is_same_map(answer, other)
 }
 
+// Some other map fits, with as many rooms as the answer or fewer.
 pub spec fn has_rival(answer: Hotel, diaries: [Diary]) -> Bool {
   any other: Hotel { is_rival(other, answer, diaries) }
 }

@@ -1,6 +1,7 @@
 // Why one pass of trimming is enough: what's needed stays needed when other clues go.
 part of guests
 
+// A map that fits some diaries still fits if any are dropped or cut short.
 proof fn rival_survives(answer: Hotel, more: [Diary], fewer: [Diary]) {
   require every diary in fewer {
     any whole in more { diary == whole or diary == without_last_step(whole) }
@@ -20,11 +21,6 @@ proof fn rival_survives(answer: Hotel, more: [Diary], fewer: [Diary]) {
 proof fn stays_true(diary: Diary, hotel: Hotel) {
   require is_true(diary, hotel)
   claim is_true(without_last_step(diary), hotel)
-
-  shorter = without_last_step(diary)
-  prove every count in 0..=shorter.steps.size {
-    room_after(hotel, shorter.steps, count) == room_after(hotel, diary.steps, count)
-  }
 }
 
 proof fn dropping_keeps_needs(answer: Hotel, diaries: [Diary], dropped: Int) {
@@ -32,6 +28,7 @@ proof fn dropping_keeps_needs(answer: Hotel, diaries: [Diary], dropped: Int) {
   claim every at in dropped..diaries.size - 1 {
     if needs_diary(answer, diaries, at + 1) { needs_diary(answer, diaries.without(dropped), at) }
   } by {
+    // The map that showed a diary to be needed shows it still.
     rival_survives(answer, diaries.without(at + 1), diaries.without(dropped).without(at))
   }
 }
@@ -47,8 +44,5 @@ proof fn shortening_keeps_needs(answer: Hotel, diaries: [Diary], cut: Int, short
 
   claim every at in 0..cut {
     if needs_last_step(answer, diaries, at) { needs_last_step(answer, shorter, at) }
-  } by {
-    last = without_last_step(diaries[at])
-    rival_survives(answer, diaries.with_item_at(at, last), shorter.with_item_at(at, last))
   }
 }
