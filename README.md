@@ -44,16 +44,33 @@ Every puzzle is checked before it's printed, and that check is proved to pass on
 - no map with fewer rooms fits;
 - every door is used in at least one diary.
 
-It's also proved that the answer has as many rooms as were asked for. The claims are on `Puzzle` and
-`make` in src/puzzle.stet, and src/rules.stet defines their terms.
+Two more things are proved of every puzzle that's made, and need no check:
+
+- The answer has as many rooms as were asked for.
+- Nothing is spare. Without any one diary, or any one diary's last step, another map would fit that
+  has no more rooms than the answer.
+
+The claims are on `Puzzle` and `make` in src/puzzle.stet, and src/rules.stet defines their terms.
+The compiler also holds `make` to its seed and options: it can't read a clock, a file or the
+system's random numbers.
+
+The proofs stop at the puzzle that `make` returns. They don't say that it returns one, and they
+don't cover how it's printed or drawn.
 
 ## What's only tested
 
-- That the program always arrives at a puzzle that passes the check. If it didn't, it would stop
-  with an error, and print nothing.
-- That no diary or last step is spare. For three rooms, this is compared with trying every map.
-- That the text and the pictures show the puzzle that was checked, and the sheet's map is blank.
-  test/solve.py solves a saved sheet of each size with its own solver, and compares the result with
-  the arrows and step numbers in the key.
-- That a seed gives the same puzzle each time, that arrows keep clear of other rooms, and the
-  handling of options and files.
+- **That the program always arrives at a puzzle.** If one failed the check, it would stop with an
+  error, and print nothing.
+- **That a seed keeps its puzzle from one version to the next.** test/seeds.py compares 50 seeds of
+  every size with stored digests. A change that touched only rarer puzzles could get past it.
+- **That the text shows the puzzle that was checked.** It's read back for generated diaries, and for
+  the answer at every size.
+- **That the sheet and the key show it too, and the sheet's map is blank.** test/solve.py reads 65
+  saved sheets, of every size, by their shapes and where they lie. It solves each with its own
+  solver, and compares the names, numbers, diaries and arrows with the key and the printed text. It
+  knows the pictures and doors by test/expected/icons.svg, which was checked by eye.
+- **That everything is on the page, and nothing covers a clue or a step number,** in test/layout.py.
+  It estimates how wide words are, since that depends on the reader's fonts.
+- That the pictures are shared out evenly, and the other rules for wiring in NOTES.md, on two
+  puzzles of every size.
+- That arrows keep clear of other rooms, and the handling of options and files.
