@@ -67,3 +67,8 @@ test "at every size, the key shows the answer, and each guest's route through it
     })
   })
 }
+
+test "a long route in the answer fits in 80 columns" {
+  made = puzzle.make(Recipe { scale: Scale { rooms: 7, pictures: 2 }, seed: 1295 })
+  expect key(made).lines().all(line => line.size <= 80)
+}
