@@ -5,7 +5,7 @@ import ./hotel { Diary, Hotel }
 import ./puzzle { Clues, Puzzle, Recipe }
 import ./wording { guest_name, room_name }
 
-const page_width = 80.0
+const page_width = 80
 const steps_per_line = 5
 const name_width = 9
 
@@ -25,12 +25,14 @@ pub fn key(puzzle: Puzzle) -> Text {
   })
 
   var text = "Answer\n\n{map_table(rows)}\n"
-  for at, diary in puzzle.diaries { text += route_line(guest_name(at), answer, diary) }
+  for at, diary in puzzle.diaries { text += route_lines(guest_name(at), answer, diary) }
   text
 }
 
-fn paragraph(words: Str) -> Text {
-  wrapping.at_spaces(words, page_width, word => F64(word.size)).join("\n") + "\n"
+// `indent` is the column that the words start in, and that each later line is indented to.
+fn paragraph(words: Str, indent: Int = 0) -> Text {
+  lines = wrapping.at_spaces(words, F64(page_width - indent), word => F64(word.size))
+  lines.join("\n" + " ".repeat(indent)) + "\n"
 }
 
 // Even a name that fills the column has a space after it.
@@ -49,8 +51,9 @@ fn diary_lines(guest: Str, diary: Diary) -> Text {
   text + "\n"
 }
 
-fn route_line(guest: Str, answer: Hotel, diary: Diary) -> Text {
-  name_column(guest) + answer.route(diary.doors()).map(room_name).join(" ") + "\n"
+fn route_lines(guest: Str, answer: Hotel, diary: Diary) -> Text {
+  name = name_column(guest)
+  name + paragraph(answer.route(diary.doors()).map(room_name).join(" "), indent: name.size)
 }
 
 fn map_table(rows: [List<Text>]) -> Text {
