@@ -80,3 +80,7 @@ def check(*puzzle):
 CROWDED = [(8, 4, 30), (9, 2, 5), (10, 2, 30), (7, 3, 35), (5, 2, 2)]
 
 try_each(SAMPLES + CROWDED, check)
+
+# A printer once would have cut the last line off this tall sheet.
+tall = paper.read(save(10, 2, 926)[1])
+assert tall.box.bottom - tall.marks[-1].box.bottom > 6.35 * tall.box.width / 210, tall.marks[-1]
