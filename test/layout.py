@@ -8,11 +8,12 @@ from paper import Box, only
 
 
 def check_margins(page):
-    margin = 2 * page.box.width / 210  # 2 mm
+    """Many printers can't reach the last quarter of an inch, which is 6.35 mm."""
+    margin = 6.35 * page.box.width / 210
     left, top, right, bottom = page.box
     printable = Box(left + margin, top + margin, right - margin, bottom - margin)
     for mark in page.marks:
-        assert printable.holds(mark.box), f"off the page: {mark}"
+        assert printable.holds(mark.box), f"too near the paper's edge: {mark}"
 
 
 def check_apart(marks):
@@ -80,7 +81,3 @@ def check(*puzzle):
 CROWDED = [(8, 4, 30), (9, 2, 5), (10, 2, 30), (7, 3, 35), (5, 2, 2)]
 
 try_each(SAMPLES + CROWDED, check)
-
-# A printer once would have cut the last line off this tall sheet.
-tall = paper.read(save(10, 2, 926)[1])
-assert tall.box.bottom - tall.marks[-1].box.bottom > 6.35 * tall.box.width / 210, tall.marks[-1]
