@@ -5,22 +5,23 @@ import ./art { at, label, number }
 import ./puzzle { Recipe }
 import ./wording
 
-pub const margin = 44.0
-pub const header_height = 118.0
-
+const page_width = 848.0
+const page_height = page_width * 297.0 / 210.0
+const margin = 44.0
+const header_height = 118.0
 const footer_height = 56.0
-const a4_ratio = 297.0 / 210.0
 
 // Returns an SVG file. The body has a box of this width and height, and is shrunk if it must be, so
-// that it always prints on one page.
+// that it always prints on one page. The margins aren't, since a printer can't reach the edges.
 pub fn svg(subtitle: Str, recipe: Recipe, width: F64, height: F64, body: Html) -> Text {
-  page_height = max((width + 2.0 * margin) * a4_ratio, header_height + height + footer_height)
-  page_width = page_height / a4_ratio
+  across = (page_width - 2.0 * margin) / width
+  down = (page_height - header_height - footer_height) / height
+  scale = min(1.0, min(across, down))
   middle = page_width / 2.0
   parts = [
     at(vec2(middle, 66.0), label(wording.title, 36.0)),
     at(vec2(middle, 94.0), ruled(subtitle)),
-    at(vec2(middle - width / 2.0, header_height), body),
+    at(vec2(middle - scale * width / 2.0, header_height), body, scale),
     at(vec2(middle, page_height - 30.0), label(wording.imprint(recipe), 12.0, fill: "#777")),
   ]
 

@@ -12,7 +12,7 @@ import ./wording
 const width = 760.0
 const name_width = 76.0
 const steps_per_line = 9
-const letters_per_line = 104.0
+const letters_per_line = 96.0
 
 pub fn svg(clues: Clues, recipe: Recipe) -> Text {
   var parts = List<Html>(), y = 0.0
