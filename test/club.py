@@ -7,9 +7,10 @@ import subprocess
 SIZES = [(rooms, pictures) for rooms in range(3, 11) for pictures in range(2, min(rooms, 7))]
 
 # Two puzzles of each size. Then, of a thousand seeds at each size, those with the most diaries, the
-# longest diary, the longest sheet, and the most steps through one door.
+# longest diary, the longest sheet, and the most steps through one door. The last has more guests
+# than there are names for.
 SAMPLES = [(*size, seed) for size in SIZES for seed in (1, 2)] + [
-    (10, 2, 926), (10, 2, 244), (10, 2, 740), (10, 3, 703), (4, 2, 27)]
+    (10, 2, 926), (10, 2, 244), (10, 2, 740), (10, 3, 703), (4, 2, 27), (10, 2, 6124)]
 
 
 def command(rooms, pictures, seed):
@@ -24,7 +25,7 @@ def run(line):
 def printed_diaries(text):
     """Returns each guest's name, with the pictures and doors in that diary."""
     [block] = (block for block in text.split("\n\n") if "->" in block)
-    entries = (re.findall(r"\w+", entry) for entry in re.split(r"\n(?! )", block))
+    entries = (re.findall(r"Guest \d+|\w+", entry) for entry in re.split(r"\n(?! )", block))
     return [(name, diary) for name, *diary in entries]
 
 
