@@ -24,7 +24,7 @@ pub fn svg(clues: Clues, recipe: Recipe) -> Text {
 
   y += 28.0
   for index, diary in clues.diaries {
-    parts.push(at(vec2(0.0, y + 27.0), label(wording.guest_name(index), 19.0, "start")))
+    parts.push(at(vec2(0.0, y + 27.0), name_label(wording.guest_name(index))))
     parts.push(at(vec2(name_width, y), strip.draw(diary, steps_per_line, write_in)))
     y += strip.height(diary, steps_per_line) + 12.0
   }
@@ -36,6 +36,11 @@ pub fn svg(clues: Clues, recipe: Recipe) -> Text {
   parts.push(at(vec2(width / 2.0, y), label(wording.numbering_tip, 14.0)))
 
   page.svg("A puzzle in {clues.room_count} rooms", recipe, width, y, Html.join(parts))
+}
+
+// A long name, such as "Guest 17", is made smaller so that it fits its column even in a wide font.
+fn name_label(name: Str) -> Html {
+  label(name, min(19.0, name_width / (0.62 * F64(name.size))), "start")
 }
 
 // A line for the puzzler to write a room's number on. The first room is given.
