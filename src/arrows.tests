@@ -1,4 +1,5 @@
 import random
+import ./puzzle { Recipe }
 import ./ring { room_radius }
 import ./wiring { Scale, wire }
 
@@ -35,5 +36,14 @@ test "no two ends of arrows cover each other" (scale: Scale, seed: u32) {
   ends = lay_out(wire(scale, edit rng)).flat_map(arrow => [arrow.point(0.0), arrow.tip])
   for at, end in ends {
     expect ends[..at].all(other => (end - other).length() > 18.0)
+  }
+}
+
+test "an arrow into a room with eight ways in keeps clear of that room's doors" {
+  hotel = puzzle.make(Recipe { scale: Scale { rooms: 10, pictures: 6 }, seed: 342821 }).answer
+  arrows = lay_out(hotel)
+  door = Ring { room_count: 10 }.door_bounds(2, arrows[5].angle)
+  for step in 0..=80 {
+    expect not door.overlaps(Bounds.around(arrows[19].point(F64(step) / 80.0), 0.0, 0.0))
   }
 }
