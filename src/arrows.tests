@@ -1,49 +1,81 @@
 import random
+import ./hotel { Room }
 import ./puzzle { Recipe }
 import ./ring { room_radius }
-import ./wiring { Scale, wire }
+import ./wiring { RoomCount, Scale, wire }
 
-fn expect_clear_arrows(scale: Scale, seed: u32) {
+fn wired(scale: Scale, seed: u32) -> Hotel {
   var rng = random.new(seed)
-  hotel = wire(scale, edit rng)
-  rooms = Ring { room_count: scale.rooms }
-  arrows = lay_out(hotel)
-  expect Set.of(arrows.map(arrow => (arrow.from, arrow.door))).size == 2 * scale.rooms
+  wire(scale, edit rng)
+}
 
-  for arrow in arrows {
+// `wire` can lead a door of every room into the same one, but seldom does. Here the red doors tour
+// the hotel, and any share of the blue doors lead to one room, which may have a loop too.
+fn crowded(room_count: RoomCount, seed: u32) -> Hotel {
+  var rng = random.new(seed), tour = List.filled_by(room_count, room => Size(room))
+  rng.shuffle(edit tour)
+  share = 1.3 * rng.float()
+  rooms = List.filled_by(room_count, room => {
+    red = tour[((tour.find(room) else panic("every room is toured")) + 1) % room_count]
+    others = tour.filter(other => other != room and other != red)
+    is_to_hub = red != tour[0] and rng.chance(if room == tour[0] { 0.3 } else { share })
+    Room {
+      picture: :sun,
+      red,
+      blue: if is_to_hub { tour[0] } else { others[rng.below(others.size)] },
+    }
+  })
+
+  Hotel { rooms }
+}
+
+fn expect_clear_arrows(hotel: Hotel) {
+  rooms = Ring { room_count: hotel.rooms.size }
+  arrows = lay_out(hotel)
+  expect Set.of(arrows.map(arrow => (arrow.from, arrow.door))).size == 2 * rooms.room_count
+
+  for at, arrow in arrows {
     to = hotel.rooms[arrow.from].behind(arrow.door)
     expect (arrow.point(0.0) - rooms.center_of(arrow.from)).length() < room_radius + 2.0
     expect (arrow.tip - rooms.center_of(to)).length() < room_radius + 2.0
-    for room in 0..scale.rooms {
+
+    line = List.filled_by(80, step => arrow.point(F64(step + 1) / 80.0))
+    for room in 0..rooms.room_count {
       gap = if room == arrow.from or room == to { 0.0 } else { 12.0 }
-      for step in 1..=20 {
-        expect (arrow.point(F64(step) / 20.0) - rooms.center_of(room)).length() > room_radius + gap
+      center = rooms.center_of(room)
+      expect line.all(point => (point - center).length() > room_radius + gap)
+    }
+
+    // An arrow that crossed another's door or head would seem to start or end there.
+    path = line + [arrow.curve[3].mix(arrow.tip, 0.5), arrow.tip]
+    for other in arrows[..at] + arrows[at + 1..] {
+      for bounds in [rooms.door_bounds(other.from, other.angle), other.head_bounds()] {
+        expect not path.any(point => bounds.overlaps(Bounds.around(point, 0.0, 0.0)))
       }
     }
   }
 }
 
 test "each arrow joins its own two rooms, and keeps clear of the rest" (scale: Scale, seed: u32) {
-  expect_clear_arrows(scale, seed)
+  expect_clear_arrows(wired(scale, seed))
+}
+
+test "arrows keep clear however many lead to one room" (room_count: RoomCount, seed: u32) {
+  expect_clear_arrows(crowded(room_count, seed))
 }
 
 test "an arrow from a crowded wall keeps clear of the next room" {
-  expect_clear_arrows(Scale { rooms: 9, pictures: 2 }, 28)
-}
-
-test "no two ends of arrows cover each other" (scale: Scale, seed: u32) {
-  var rng = random.new(seed)
-  ends = lay_out(wire(scale, edit rng)).flat_map(arrow => [arrow.point(0.0), arrow.tip])
-  for at, end in ends {
-    expect ends[..at].all(other => (end - other).length() > 18.0)
-  }
+  expect_clear_arrows(wired(Scale { rooms: 9, pictures: 2 }, 28))
 }
 
 test "an arrow into a room with eight ways in keeps clear of that room's doors" {
-  hotel = puzzle.make(Recipe { scale: Scale { rooms: 10, pictures: 6 }, seed: 342821 }).answer
-  arrows = lay_out(hotel)
-  door = Ring { room_count: 10 }.door_bounds(2, arrows[5].angle)
-  for step in 0..=80 {
-    expect not door.overlaps(Bounds.around(arrows[19].point(F64(step) / 80.0), 0.0, 0.0))
+  recipe = Recipe { scale: Scale { rooms: 10, pictures: 6 }, seed: 342821 }
+  expect_clear_arrows(puzzle.make(recipe).answer)
+}
+
+test "no two ends of arrows cover each other" (scale: Scale, seed: u32) {
+  ends = lay_out(wired(scale, seed)).flat_map(arrow => [arrow.point(0.0), arrow.tip])
+  for at, end in ends {
+    expect ends[..at].all(other => (end - other).length() > 18.0)
   }
 }
