@@ -7,8 +7,15 @@ import ./hotel { Door, Hotel }
 import ./ring { Ring }
 
 // A cubic Bézier curve, from a door to the base of its arrowhead. `angle` is where the door is on
-// its room's wall.
-pub data Arrow { from: Size, door: Door, angle: F64, curve: [Point; 4], tip: Point }
+// its room's wall, and `door_scale` is how large it's drawn.
+pub data Arrow {
+  from: Size,
+  door: Door,
+  angle: F64,
+  door_scale: F64,
+  curve: [Point; 4],
+  tip: Point,
+}
 
 // One end of an arrow. `facing` is the way that it should go, and `angle` is its place on the wall.
 // Both are measured from the way to the ring's center.
@@ -17,6 +24,7 @@ data End { from: Size, to: Size, door: Door, is_tip: Bool, facing: F64, angle: F
 // This keeps doors and arrowheads from covering each other.
 const least_angle_apart = 0.5
 const head_size = 14.0
+const most_ends_at_full_size = 5.0
 
 pub fn lay_out(hotel: Hotel) -> List<Arrow> {
   rooms = Ring { room_count: hotel.rooms.size }
@@ -35,15 +43,20 @@ pub fn lay_out(hotel: Hotel) -> List<Arrow> {
         start,
         start + rooms.heading(from, leaving.aim(rooms.room_count)).scale(pull),
         tip + back.scale(max(pull, 2.0 * head_size)),
-        tip + back.scale(head_size),
+        tip + back.scale(head_size * scale_on(walls[to])),
       ]
 
-      arrows.push(Arrow { from, door, angle: leaving.angle, curve, tip })
+      door_scale = scale_on(walls[from])
+      arrows.push(Arrow { from, door, angle: leaving.angle, door_scale, curve, tip })
     }
   }
 
   arrows
 }
+
+// A crowded wall has smaller doors and arrowheads, closer together. At full size they'd reach so
+// far round the room that the outer arrows would run along its wall, and under the doors.
+fn scale_on(wall: [End]) -> F64 { min(1.0, most_ends_at_full_size / F64(wall.size)) }
 
 fn end_of(wall: [End], from: Size, door: Door, is_tip: Bool) -> End {
   wall.first_where(end => end.from == from and end.door == door and end.is_tip == is_tip)
@@ -98,10 +111,11 @@ fn way_to(there: Size, here: Size, room_count: Size) -> F64 {
 // Pushes apart the ends that are too close, and keeps their order.
 fn spread(take ends: List<End>) -> List<End> {
   ends.sort_by(end => end.angle)
+  scale = scale_on(ends)
   for _ in 0..100 {
     for at in 1..ends.size {
       is_loop = ends[at - 1].from == ends[at - 1].to and ends[at].from == ends[at].to
-      wanted = if is_loop { 1.6 * least_angle_apart } else { least_angle_apart }
+      wanted = least_angle_apart * if is_loop { 1.6 } else { scale }
       overlap = wanted - (ends[at].angle - ends[at - 1].angle)
       if overlap > 0.0 {
         ends[at - 1].angle -= overlap / 2.0
@@ -134,6 +148,10 @@ fn Arrow.barbs(self) -> (Point, Point) {
   (base + side, base - side)
 }
 
+pub fn Arrow.door_bounds(self, rooms: Ring) -> Bounds {
+  rooms.door_bounds(@from, @angle, @door_scale)
+}
+
 pub fn Arrow.head_bounds(self) -> Bounds {
   (one, other) = @barbs()
   Bounds.of_triangle(@tip, one, other)
@@ -149,7 +167,7 @@ pub fn Arrow.head(self, color: Str) -> Html {
 // The arrow in its door's color, with the door.
 pub fn Arrow.bold(self, rooms: Ring) -> Html {
   color = art.color(@door)
-  Html.join([@line(color, 3.5), @head(color), rooms.draw_door(@from, @angle, @door)])
+  Html.join([@line(color, 3.5), @head(color), rooms.draw_door(@from, @angle, @door, @door_scale)])
 }
 
 fn pair(point: Point) -> Text { "{number(point.x)},{number(point.y)}" }

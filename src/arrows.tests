@@ -49,7 +49,7 @@ fn expect_clear_arrows(hotel: Hotel) {
     // An arrow that crossed another's door or head would seem to start or end there.
     path = line + [arrow.curve[3].mix(arrow.tip, 0.5), arrow.tip]
     for other in arrows[..at] + arrows[at + 1..] {
-      for bounds in [rooms.door_bounds(other.from, other.angle), other.head_bounds()] {
+      for bounds in [other.door_bounds(rooms), other.head_bounds()] {
         expect not path.any(point => bounds.overlaps(Bounds.around(point, 0.0, 0.0)))
       }
     }
@@ -74,8 +74,14 @@ test "an arrow into a room with eight ways in keeps clear of that room's doors" 
 }
 
 test "no two ends of arrows cover each other" (scale: Scale, seed: u32) {
-  ends = lay_out(wired(scale, seed)).flat_map(arrow => [arrow.point(0.0), arrow.tip])
-  for at, end in ends {
-    expect ends[..at].all(other => (end - other).length() > 18.0)
+  hotel = if each(false, true) { crowded(scale.rooms, seed) } else { wired(scale, seed) }
+  ends = lay_out(hotel).flat_map(arrow => [
+    (arrow.point(0.0), arrow.door_scale),
+    (arrow.tip, (arrow.tip - arrow.point(1.0)).length() / head_size),
+  ])
+
+  for at, (end, size) in ends {
+    expect size > 0.4
+    expect ends[..at].all(((other, _)) => (end - other).length() > 18.0 * size)
   }
 }

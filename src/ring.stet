@@ -30,10 +30,12 @@ pub fn Ring.outside(self, room: Size, angle: F64, distance: F64) -> Point {
   @center_of(room) + @heading(room, angle).scale(room_radius + distance)
 }
 
-fn Ring.door_place(self, room: Size, angle: F64) -> Point { @outside(room, angle, 5.0) }
+fn Ring.door_place(self, room: Size, angle: F64, scale: F64) -> Point {
+  @outside(room, angle, 5.0 * scale)
+}
 
-pub fn Ring.door_bounds(self, room: Size, angle: F64) -> Bounds {
-  Bounds.around(@door_place(room, angle), 18.0, 28.0)
+pub fn Ring.door_bounds(self, room: Size, angle: F64, scale: F64) -> Bounds {
+  Bounds.around(@door_place(room, angle, scale), 18.0 * scale, 28.0 * scale)
 }
 
 // Around a room's picture and name.
@@ -41,8 +43,8 @@ pub fn Ring.contents_bounds(self, room: Size) -> Bounds {
   Bounds.around(@center_of(room), 40.0, 62.0)
 }
 
-pub fn Ring.draw_door(self, room: Size, angle: F64, door: Door) -> Html {
-  at(@door_place(room, angle), art.door_icon(door))
+pub fn Ring.draw_door(self, room: Size, angle: F64, door: Door, scale: F64 = 1.0) -> Html {
+  at(@door_place(room, angle, scale), art.door_icon(door), scale)
 }
 
 pub fn Ring.draw_room(self, room: Size, picture: Html, fill: Str = "#faf6ec") -> Html {

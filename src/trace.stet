@@ -58,7 +58,7 @@ fn steps_through(arrow: Arrow, route: [Size], diary: Diary) -> List<Int> {
 fn place_badge(steps: [Int], arrow: Arrow, taken: [Arrow], badges: [Badge], rooms: Ring) -> Badge {
   numbers = steps.map(step => "{step}").join(",")
   map = Bounds.around(vec2(0.0, 0.0), 2.0 * rooms.reach(), 2.0 * rooms.reach())
-  in_use = taken.flat_map(each => [rooms.door_bounds(each.from, each.angle), each.head_bounds()])
+  in_use = taken.flat_map(each => [each.door_bounds(rooms), each.head_bounds()])
     + List.filled_by(rooms.room_count, room => rooms.contents_bounds(room))
     + badges.map(badge => badge.bounds())
 

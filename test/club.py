@@ -7,10 +7,11 @@ import subprocess
 SIZES = [(rooms, pictures) for rooms in range(3, 11) for pictures in range(2, min(rooms, 7))]
 
 # Two puzzles of each size. Then, of a thousand seeds at each size, those with the most diaries, the
-# longest diary, the longest sheet, and the most steps through one door. The last has more guests
-# than there are names for.
+# longest diary, the longest sheet, and the most steps through one door. The last two have more
+# guests than there are names for, and eight ways into one room.
 SAMPLES = [(*size, seed) for size in SIZES for seed in (1, 2)] + [
-    (10, 2, 926), (10, 2, 244), (10, 2, 740), (10, 3, 703), (4, 2, 27), (10, 2, 6124)]
+    (10, 2, 926), (10, 2, 244), (10, 2, 740), (10, 3, 703), (4, 2, 27), (10, 2, 6124),
+    (10, 6, 342821)]
 
 
 def command(rooms, pictures, seed):
