@@ -18,9 +18,14 @@ def command(rooms, pictures, seed):
     return f"hotel --rooms {rooms} --pictures {pictures} --seed {seed}"
 
 
-def run(line):
+def run(line, seconds=None):
     arguments = [os.environ["PROGRAM"], *line.split()[1:]]
-    return subprocess.run(arguments, check=True, capture_output=True, text=True).stdout
+    return subprocess.run(arguments, check=True, capture_output=True, text=True, timeout=seconds).stdout
+
+
+def check_speed(*puzzle):
+    """Someone who has waited this long for a puzzle will think that the program has hung."""
+    run(command(*puzzle), seconds=45)
 
 
 def printed_diaries(text):
