@@ -1,0 +1,17 @@
+#!/usr/bin/env python3
+"""Checks that none of many seeds seems to hang, at the sizes where rivals are hardest to rule out.
+
+It takes a few minutes. From the project's top: PROGRAM=out/hotel slow/speeds.py
+"""
+import os
+import pathlib
+import sys
+from concurrent.futures import ThreadPoolExecutor
+
+sys.path.insert(0, str(pathlib.Path(__file__).parent.parent / "test"))
+from club import check_speed, try_each
+
+PUZZLES = [(*size, seed) for size in [(10, 2), (9, 2), (10, 3)] for seed in range(20_000)]
+
+with ThreadPoolExecutor(os.cpu_count()) as pool:
+    list(pool.map(lambda puzzle: try_each([puzzle], check_speed), PUZZLES))
