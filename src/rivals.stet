@@ -1,4 +1,5 @@
 // The search for a rival: a map that a puzzler could hand in in place of the answer.
+import ./clashes { has_clash }
 import ./hotel { Diary, Door, Hotel, Picture, lobby }
 import ./rules { are_names, fits_all, is_renaming, is_rival, is_same_map, same_map_is_transitive }
 import ./sketch { Exit, Sketch }
@@ -55,7 +56,10 @@ fn rival_from(sketch: Sketch, answer: Hotel, diaries: [Diary]) -> Hotel? {
 
       none
     }
-    :draw(exit) => rival_behind(exit, sketch, answer, diaries)
+    :draw(exit) => {
+      if has_clash(sketch, diaries) { return none }
+      rival_behind(exit, sketch, answer, diaries)
+    }
   }
 }
 

@@ -106,6 +106,17 @@ pub fn Sketch.follow(self, diary: Diary) -> Trail {
     }
   }
 
+  // A guest who stops is in the exit's room, however the sketch is finished.
+  claim if result is :stops(exit, steps_left) {
+    exit.room < @rooms.size and steps_left <= diary.steps.size and every hotel: Hotel {
+      every names: List<Size> {
+        if @shows(hotel, names) {
+          room_after(hotel, diary.steps, diary.steps.size - steps_left) == names[exit.room]
+        }
+      }
+    }
+  }
+
   if @rooms[lobby].picture != diary.lobby_picture { return :contradicts }
   var here = lobby
   for at, step in diary.steps {
