@@ -29,7 +29,7 @@ pub type Puzzle { pub readonly answer: Hotel, pub readonly diaries: List<Diary> 
     }
   }
 
-// What a puzzler is told. The puzzle sheet is made from this, so it can't show the answer.
+// What a puzzler is told. The puzzle sheet is made from this, so that it isn't handed the answer.
 pub data Clues { room_count: Size, diaries: List<Diary> }
 
 pub fn Puzzle.of(answer: Hotel, diaries: [Diary]) -> Puzzle? {

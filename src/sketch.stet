@@ -120,6 +120,7 @@ pub fn Sketch.follow(self, diary: Diary) -> Trail {
   if @rooms[lobby].picture != diary.lobby_picture { return :contradicts }
   var here = lobby
   for at, step in diary.steps {
+    // On any map that the sketch shows, the guest is in this room, and has seen the right pictures.
     invariant every hotel: Hotel {
       every names: List<Size> {
         if @shows(hotel, names) {

@@ -74,6 +74,7 @@ fn place_badge(steps: [Int], arrow: Arrow, taken: [Arrow], badges: [Badge], room
     if not free.is_empty() { return clearest(free, arrow, taken, badges) }
   }
 
+  // Nothing rules this out, and a key with one crowded badge is better than no key.
   clearest(choices, arrow, taken, badges)
 }
 
