@@ -32,8 +32,10 @@ The sheet has the diaries and a blank map. The key has the real map, and each di
 Each is one page of A4, so the key to a large hotel is easier to read on a screen. Both end with the
 command that makes the same puzzle again.
 
-Most puzzles take a few milliseconds. With ten rooms and two pictures, the slowest of 5,000 seeds
-took 3 seconds. It exits with 2 for a wrong option, and with 1 if it can't save.
+Most puzzles take a few milliseconds. With ten rooms and two pictures, about one seed in 4,000 takes
+over a second, and the slowest of 60,000 took 12. Rarer ones may take much longer.
+
+It exits with 2 for a wrong option, and with 1 if it can't save or print.
 
 ## What's proved
 
@@ -47,8 +49,8 @@ Every puzzle is checked before it's printed, and that check is proved to pass on
 Two more things are proved of every puzzle that's made, and need no check:
 
 - The answer has as many rooms as were asked for.
-- Nothing is spare. Without any one diary, or any one diary's last step, another map would fit that
-  has no more rooms than the answer.
+- No diary is spare, and nor is any diary's last step. Without it, another map would fit that has no
+  more rooms than the answer. Steps in the middle of a diary can be spare, and often are.
 
 The claims are on `Puzzle` and `make` in src/puzzle.stet, and src/rules.stet defines their terms.
 The compiler also holds `make` to its seed and options: it can't read a clock, a file or the
@@ -60,17 +62,20 @@ don't cover how it's printed or drawn.
 ## What's only tested
 
 - **That the program always arrives at a puzzle.** If one failed the check, it would stop with an
-  error, and print nothing.
+  error, and print nothing. test/speed.py times the slowest seed that's known. slow/speeds.py, which
+  is run by hand, times 60,000 puzzles of the hardest sizes.
 - **That a seed keeps its puzzle from one version to the next.** test/seeds.py compares 50 seeds of
   every size with stored digests. A change that touched only rarer puzzles could get past it.
-- **That the text shows the puzzle that was checked.** It's read back for generated diaries, and for
-  the answer at every size.
-- **That the sheet and the key show it too, and the sheet's map is blank.** test/solve.py reads 65
+- **That the text shows the puzzle that was checked.** It's read back for generated diaries and
+  routes, and for the answer at every size. No line is wider than 80 columns.
+- **That the sheet and the key show it too, and the sheet's map is blank.** test/solve.py reads 67
   saved sheets, of every size, by their shapes and where they lie. It solves each with its own
   solver, and compares the names, numbers, diaries and arrows with the key and the printed text. It
   knows the pictures and doors by test/expected/icons.svg, which was checked by eye.
-- **That everything is on the page, and nothing covers a clue or a step number,** in test/layout.py.
-  It estimates how wide words are, since that depends on the reader's fonts.
+- **That everything is a quarter of an inch from the paper's edge, and nothing covers a clue or a
+  step number,** in test/layout.py. It estimates how wide words are, since that depends on the
+  reader's fonts.
 - That the pictures are shared out evenly, and the other rules for wiring in NOTES.md, on two
   puzzles of every size.
-- That arrows keep clear of other rooms, and the handling of options and files.
+- That arrows keep clear of other rooms, doors and arrowheads, however many lead to one room.
+- The handling of options and files.
