@@ -1,20 +1,7 @@
 # Notes
 
 ## Open questions
-- **Does "trims what isn't needed" cover detours in the middle of a diary?** Taken as no: only whole
-  diaries and last steps go. In about two of three five-room puzzles, a round trip could be cut out
-  too, such as Basil's second and third steps in `--seed 1`. Cutting them would give shorter diaries
-  that wander less, and would change the puzzles that most seeds give, against rule 7.
-- **Should the seed be on the puzzle sheet?** It is, so that the key can be made again. But a puzzler
-  who has the program can print the answer with it. It could be on the key alone.
-- **Should a large puzzle take more than one page?** Taken as no. With ten rooms and two pictures, a
-  sheet can shrink to under half its usual size, which is hard to write on.
-- **Should a slow seed be given up on?** Taken as no. A rare hotel of ten rooms and two pictures takes
-  many seconds, with no limit. Wiring another in its place would change that seed's puzzle.
-- **How many are "a handful" of rooms and "a few" pictures?** Taken as 3 to 10 rooms and 2 to 6
-  pictures, with fewer pictures than rooms, so that some rooms always look alike.
-- **Is the lobby one of the stated rooms?** Taken as yes. It has a picture and two doors like any
-  other, and renaming rooms never moves it.
+None.
 
 ## Rules that must always hold
 1. The diaries are true: each starts in the lobby, and can be walked on the key's map.
@@ -23,14 +10,23 @@
 3. No map with fewer rooms fits the diaries.
 4. Every door is used in at least one diary.
 5. Without any one diary, or its last step, another map would fit.
-6. The puzzle sheet doesn't give the map away, and the key traces the diaries that are on the sheet.
-7. The same seed and options give the same puzzle, so I can print its key later.
+6. Taken together, the sheet's pages show every diary once, whole and in order, and none of the
+   answer. The key's pages trace those same diaries.
+7. The same seed and options give the same puzzle and printed text, so I can print its key later.
+8. At every size and seed, no page is drawn smaller than this, as printed on A4:
+   - On the sheet, picture frames are 9 mm wide. The writing and the lines to write on keep their
+     proportion to the frames.
+   - In the key, room names are 6 points, and picture frames are 4 mm wide. From seven rooms up, the
+     real map's frames are 8 mm wide.
 
 ## Other rules
 - Every room of the secret hotel can be reached from every other. A room's two doors lead to
   different rooms, at most one door leads back into its own room, and the pictures are shared out
   evenly. Puzzlers aren't told any of this and don't need it: maps that break it are ruled out too.
-- Trimming doesn't look for the fewest clues possible.
+- Trimming doesn't look for the fewest clues possible. Detours in the middle of a diary stay, since
+  they're what makes the hotel seem endless.
+- A slow seed is never given up on.
+- The seed is on the sheet as well as the key, so that the two can be matched.
 - Diaries are listed shortest first. The rooms are Lobby, 101, 102 and so on, in the order that the
   diaries first enter them, and stand in the same places on the sheet and the key.
 - Doors are marked R and B, so that a black-and-white copy can be solved.
@@ -39,5 +35,16 @@
 - In the key, a room that four or more doors lead to has smaller doors and arrowheads. The corners
   of neighboring ones can touch, but never hide a door's letter.
 - Guests after the sixteenth are called Guest 17, and so on.
-- `--out` makes its folder, replaces files of the same name, and names them on standard error. The
-  key is saved before the sheet, and the puzzle is printed only after both.
+- The sheet has the instructions, the diaries in order, and then the blank map with its tip. The key
+  has the real map, and then the walks in order. No diary, map or walk is split between pages.
+- A new page starts only when the next thing won't fit on this one, even if the page is shrunk a
+  little. So one page can be drawn up to a tenth smaller than the next. The sheet and the key of
+  `--seed 1` are one page each.
+- The key's walks stand two to a row. From seven rooms up, the real map is as wide as the page. From
+  six rooms up, the key's room names are larger in proportion to their rooms.
+- Every page has the title, says whether it's the puzzle or the key, and ends with the command. Where
+  there are several, each says "Page 2 of 3" at the top. The sheet and the key are counted separately.
+- `--out` makes its folder, and replaces files of the same name. It saves all of the key's pages,
+  then the sheet's, and only then prints the puzzle. Standard error names every file that was saved.
+- If a page can't be saved, it's named on standard error, no more are saved, no puzzle is printed,
+  and the exit code is 1. The pages that were saved before it stay, and are named too.
