@@ -43,7 +43,12 @@ pub fn svg(made: Puzzle, recipe: Recipe) -> Text {
   }
 
   width = F64(columns) * (panel_width + gutter) - gutter
-  page.svg("The key", recipe, width, y - gutter, Html.join(parts))
+  page.svg(
+    "The key",
+    recipe,
+    page.Block { drawing: Html.join(parts), width, height: y - gutter },
+    "",
+  )
 }
 
 fn map_panel(answer: Hotel, all_arrows: [Arrow]) -> Panel {

@@ -1,11 +1,13 @@
 // hotel: makes a mapping puzzle, and prints it or saves it as pictures.
 import cli
 import io
+import system
 import ./key
 import ./plain_text
 import ./puzzle { Puzzle, Recipe }
 import ./sheet
 import ./wiring { PictureCount, RoomCount, Scale }
+import ./wording
 
 // Makes a puzzle: work out a hotel's map from its guests' diaries.
 data Options {
@@ -33,13 +35,21 @@ fn Options.recipe(self) -> Recipe {
 fn save(made: Puzzle, recipe: Recipe, folder: Path) {
   name = "hotel-{recipe.scale.rooms}-{recipe.scale.pictures}-{recipe.seed}"
   io.make_folders(folder)
-  key_name = "{name}-key.svg"
-  sheet_name = "{name}-sheet.svg"
+  var keys = List<Text>(), sheets = List<Text>()
 
   // The key comes first, so that a failure can't leave a sheet that nobody can mark.
-  io.save("{folder}/{key_name}", key.svg(made, recipe))
-  io.save("{folder}/{sheet_name}", sheet.svg(made.clues(), recipe))
-  Log.line("saved {sheet_name} and {key_name}")
+  save_pages([key.svg(made, recipe)], folder, "{name}-key", edit keys)
+  save_pages(sheet.svgs(made.clues(), recipe), folder, "{name}-sheet", edit sheets)
+  Log.line("saved {system.unquoted_line(wording.listed(sheets + keys))}")
+}
+
+// Adds each file's name to `saved`, once it's saved.
+fn save_pages(pages: [Text], folder: Path, stem: Str, edit saved: List<Text>) {
+  for index, svg in pages {
+    name = if index == 0 { "{stem}.svg" } else { "{stem}-{index + 1}.svg" }
+    io.save("{folder}/{name}", svg)
+    saved.push(name)
+  }
 }
 
 fn main() -> u8 {

@@ -77,6 +77,19 @@ test "--out makes the folder, saves the pictures, and prints the same puzzle" wi
   })
 }
 
+test "a long sheet is saved as several pages, and each file is named" with scenarios {
+  with_tool(() => {
+    puzzle = "--rooms 7 --pictures 2 --seed 1"
+    expect run_command("{puzzle} --out club") == CommandResult {
+      stdout: run_command(puzzle).stdout,
+      stderr: "saved hotel-7-2-1-sheet.svg, hotel-7-2-1-sheet-2.svg and hotel-7-2-1-key.svg\n",
+    }
+
+    expect read_file("club/hotel-7-2-1-sheet.svg") is some(one) and one.contains("Page 1 of 2")
+    expect read_file("club/hotel-7-2-1-sheet-2.svg") is some(two) and two.contains("Page 2 of 2")
+  })
+}
+
 test "saving a puzzle again replaces its files" with scenarios {
   with_tool(() => {
     _ = run_command("--seed 1 --out whole")

@@ -1,7 +1,8 @@
-// A page of A4, with the title above and the imprint below.
+// Pages of A4, each with the title above and the imprint below.
 import markup
 import vectors { vec2 }
 import ./art { at, label, number }
+import ./paging
 import ./puzzle { Recipe }
 import ./wording
 
@@ -11,17 +12,45 @@ const margin = 44.0
 const header_height = 118.0
 const footer_height = 56.0
 
-// Returns an SVG file. The body has a box of this width and height, and is shrunk if it must be, so
-// that it always prints on one page. The margins aren't, since a printer can't reach the edges.
-pub fn svg(subtitle: Str, recipe: Recipe, width: F64, height: F64, body: Html) -> Text {
-  across = (page_width - 2.0 * margin) / width
-  down = (page_height - header_height - footer_height) / height
-  scale = min(1.0, min(across, down))
+// A drawing that's never split between pages. It reaches right and down from the origin.
+pub data Block { drawing: Html, width: F64, height: F64 }
+
+// Returns an SVG file for each page that the blocks need. `arrange` puts one page's blocks
+// together, and they may be shrunk as far as `least_scale` to fit it.
+pub fn svgs(
+  subtitle: Str,
+  recipe: Recipe,
+  blocks: [Block],
+  arrange: fn([Block]) -> Block,
+  least_scale: F64,
+) -> List<Text> {
+  spans = paging.fill(blocks, together => scale_to_fit(arrange(together)) >= least_scale)
+  List.filled_by(spans.size, index => {
+    body = arrange(blocks[spans[index].start..spans[index].end])
+    svg(subtitle, recipe, body, page_number(index + 1, spans.size))
+  })
+}
+
+// Only the body is shrunk. The margins aren't, since a printer can't reach the edges.
+fn scale_to_fit(body: Block) -> F64 {
+  across = (page_width - 2.0 * margin) / body.width
+  down = (page_height - header_height - footer_height) / body.height
+  min(1.0, min(across, down))
+}
+
+fn page_number(page: Int, page_count: Int) -> Html {
+  if page_count == 1 { return "" }
+  at(vec2(page_width - margin, 94.0), label("Page {page} of {page_count}", 15.0, "end"))
+}
+
+pub fn svg(subtitle: Str, recipe: Recipe, body: Block, numbering: Html) -> Text {
+  scale = scale_to_fit(body)
   middle = page_width / 2.0
   parts = [
     at(vec2(middle, 66.0), label(wording.title, 36.0)),
     at(vec2(middle, 94.0), ruled(subtitle)),
-    at(vec2(middle - scale * width / 2.0, header_height), body, scale),
+    numbering,
+    at(vec2(middle - scale * body.width / 2.0, header_height), body.drawing, scale),
     at(vec2(middle, page_height - 30.0), label(wording.imprint(recipe), 12.0, fill: "#777")),
   ]
 

@@ -3,7 +3,8 @@ import markup
 import vectors { vec2 }
 import unicode/wrapping
 import ./art { at, label }
-import ./page
+import ./hotel { Diary }
+import ./page { Block }
 import ./puzzle { Clues, Recipe }
 import ./ring { Ring, room_radius }
 import ./strip
@@ -13,29 +14,58 @@ const width = 760.0
 const name_width = 76.0
 const steps_per_line = 9
 const letters_per_line = 96.0
+const gap = 12.0
 
-pub fn svg(clues: Clues, recipe: Recipe) -> Text {
+// At this scale, a picture frame prints 9 mm wide, which is enough to draw in.
+const least_scale = 0.91
+
+// Returns an SVG file for each page.
+pub fn svgs(clues: Clues, recipe: Recipe) -> List<Text> {
+  var blocks: List<Block> = [instructions_block(clues.room_count)]
+  for index, diary in clues.diaries { blocks.push(diary_block(wording.guest_name(index), diary)) }
+  blocks.push(map_block(Ring { room_count: clues.room_count }))
+  page.svgs("A puzzle in {clues.room_count} rooms", recipe, blocks, stacked, least_scale)
+}
+
+fn stacked(blocks: [Block]) -> Block {
   var parts = List<Html>(), y = 0.0
-  instructions = wording.instructions(clues.room_count)
+  for block in blocks {
+    parts.push(at(vec2(0.0, y), block.drawing))
+    y += block.height + gap
+  }
+
+  Block { drawing: Html.join(parts), width, height: y - gap }
+}
+
+fn instructions_block(room_count: Size) -> Block {
+  var parts = List<Html>(), y = 0.0
+  instructions = wording.instructions(room_count)
   for line in wrapping.at_spaces(instructions, letters_per_line, word => F64(word.size)) {
     y += 21.0
     parts.push(at(vec2(width / 2.0, y), label(line, 15.0)))
   }
 
-  y += 28.0
-  for index, diary in clues.diaries {
-    parts.push(at(vec2(0.0, y + 27.0), name_label(wording.guest_name(index))))
-    parts.push(at(vec2(name_width, y), strip.draw(diary, steps_per_line, write_in)))
-    y += strip.height(diary, steps_per_line) + 12.0
-  }
+  Block { drawing: Html.join(parts), width, height: y + 16.0 }
+}
 
-  rooms = Ring { room_count: clues.room_count }
+fn diary_block(guest: Str, diary: Diary) -> Block {
+  parts = [
+    at(vec2(0.0, 27.0), name_label(guest)),
+    at(vec2(name_width, 0.0), strip.draw(diary, steps_per_line, write_in)),
+  ]
+
+  Block { drawing: Html.join(parts), width, height: strip.height(diary, steps_per_line) }
+}
+
+fn map_block(rooms: Ring) -> Block {
   reach = rooms.radius() + room_radius + 12.0
-  parts.push(at(vec2(width / 2.0, y + reach), blank_map(rooms)))
-  y += 2.0 * reach + 16.0
-  parts.push(at(vec2(width / 2.0, y), label(wording.numbering_tip, 14.0)))
+  height = 2.0 * reach + 16.0
+  parts = [
+    at(vec2(width / 2.0, reach), blank_map(rooms)),
+    at(vec2(width / 2.0, height), label(wording.numbering_tip, 14.0)),
+  ]
 
-  page.svg("A puzzle in {clues.room_count} rooms", recipe, width, y, Html.join(parts))
+  Block { drawing: Html.join(parts), width, height }
 }
 
 // A long name, such as "Guest 17", is made smaller so that it fits its column even in a wide font.

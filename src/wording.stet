@@ -28,3 +28,9 @@ pub const numbering_tip = "To match the key, call the first new room in the diar
 pub fn imprint(recipe: Recipe) -> Text {
   "hotel --rooms {recipe.scale.rooms} --pictures {recipe.scale.pictures} --seed {recipe.seed}"
 }
+
+// Joins names as in "a, b and c".
+pub fn listed(names: [Text]) -> Text {
+  if names.size <= 2 { return names.join(" and ") }
+  "{names[..names.size - 1].join(", ")} and {names[names.size - 1]}"
+}

@@ -1,4 +1,5 @@
 """Runs the built program, and reads what it prints. The scripts in this folder share it."""
+import glob
 import os
 import re
 import subprocess
@@ -7,11 +8,11 @@ import subprocess
 SIZES = [(rooms, pictures) for rooms in range(3, 11) for pictures in range(2, min(rooms, 7))]
 
 # Two puzzles of each size. Then, of a thousand seeds at each size, those with the most diaries, the
-# longest diary, the longest sheet, and the most steps through one door. The last two have more
-# guests than there are names for, and eight ways into one room.
+# longest diary, the longest sheet, and the most steps through one door. The next two have more
+# guests than there are names for, and eight ways into one room. The last was once far too small.
 SAMPLES = [(*size, seed) for size in SIZES for seed in (1, 2)] + [
     (10, 2, 926), (10, 2, 244), (10, 2, 740), (10, 3, 703), (4, 2, 27), (10, 2, 6124),
-    (10, 6, 342821)]
+    (10, 6, 342821), (10, 2, 146)]
 
 
 def command(rooms, pictures, seed):
@@ -41,11 +42,17 @@ def printed_answer(text):
     return [row.split() for row in table.splitlines()[1:]]
 
 
+def pages(stem):
+    """Returns the paths of a sheet's or a key's pages, in order."""
+    count = len(glob.glob(f"{stem}*"))
+    return [f"{stem}.svg"] + [f"{stem}-{number}.svg" for number in range(2, count + 1)]
+
+
 def save(rooms, pictures, seed):
-    """Returns what's printed with the answer, and the paths of the sheet and the key."""
+    """Returns what's printed with the answer, and the paths of the sheet's pages and the key's."""
     text = run(command(rooms, pictures, seed) + " --answer --out club")
     name = f"club/hotel-{rooms}-{pictures}-{seed}"
-    return text, f"{name}-sheet.svg", f"{name}-key.svg"
+    return text, pages(f"{name}-sheet"), pages(f"{name}-key")
 
 
 def try_each(puzzles, check):

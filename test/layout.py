@@ -1,15 +1,20 @@
 #!/usr/bin/env python3
-"""Checks that all of each sheet and key is on its page, and that nothing covers a clue."""
-from itertools import combinations
+"""Checks that all of each sheet and key is on its page and large enough, that nothing covers a
+clue, and that no paper is wasted."""
+from itertools import combinations, pairwise
 
 import paper
 from club import SAMPLES, save, try_each
-from paper import Box, only
+from paper import MM, Box, only
+from sight import take_header_and_footer
+
+# The room on a page between the header and the footer.
+BODY_HEIGHT = 253.5 * MM
 
 
 def check_margins(page):
     """Many printers can't reach the last quarter of an inch, which is 6.35 mm."""
-    margin = 6.35 * page.box.width / 210
+    margin = 6.35 * MM
     left, top, right, bottom = page.box
     printable = Box(left + margin, top + margin, right - margin, bottom - margin)
     for mark in page.marks:
@@ -34,6 +39,42 @@ def check_sheet(page):
     check_rooms(page.marks)
     check_apart(only(page.marks, "picture", "door", "text"))
     check_apart(only(page.marks, "picture", "door", "rule"))
+
+
+def body_of(page):
+    marks = list(page.marks)
+    take_header_and_footer(marks)
+    return marks
+
+
+def height_of(marks):
+    return max(mark.box.bottom for mark in marks) - min(mark.box.top for mark in marks)
+
+
+def check_sheet_sizes(marks):
+    """Frames can be drawn in. Lines and writing are the size that they'd be beside a 40-unit frame."""
+    for frame in only(marks, "picture"):
+        assert frame.box.width >= 9 * MM, f"too small: {frame}"
+        for line in only(marks, "rule"):
+            assert round(40 * line.box.width / frame.box.width) == 34, line
+    for text in only(marks, "text"):
+        assert round(40 * paper.font_size(text) / frame.box.width) >= 10, text
+
+
+def first_thing(marks):
+    """Returns the first diary on a later page of the sheet, or else the blank map with its tip."""
+    left = min(frame.box.left for frame in only(marks, "picture"))
+    starts = [frame for frame in only(marks, "picture") if frame.value != "blank" and frame.box.left == left]
+    tops = sorted(mark.box.top for mark in starts + only(marks, "room"))
+    return [mark for mark in marks if mark.box.bottom < tops[1]] if starts and tops[1:] else marks
+
+
+def check_sheet_is_full(marks, next_marks):
+    """Even with 9 mm frames, the next thing wouldn't fit with 9 mm of white space around it."""
+    def least_height(some):
+        return height_of(some) * 9 * MM / only(some, "picture")[0].box.width
+
+    assert least_height(marks) + least_height(first_thing(next_marks)) + 9 * MM > BODY_HEIGHT
 
 
 def letter_of(door):
@@ -72,8 +113,13 @@ def check_key(page):
 
 
 def check(*puzzle):
-    _, sheet, key = save(*puzzle)
-    check_sheet(paper.read(sheet))
+    _, sheet, [key] = save(*puzzle)
+    sheet = [paper.read(path) for path in sheet]
+    for page in sheet:
+        check_sheet(page)
+        check_sheet_sizes(body_of(page))
+    for page, following in pairwise(sheet):
+        check_sheet_is_full(body_of(page), body_of(following))
     check_key(paper.read(key))
 
 

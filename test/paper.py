@@ -15,6 +15,9 @@ LETTER_WIDTH = 0.52
 
 GRAY = "#b9b2a6"
 
+# Every page is measured in the same units, with this many to a millimeter.
+MM = 848 / 210
+
 Shape = namedtuple("Shape", "tag look words x y scale")
 
 
@@ -135,6 +138,11 @@ def plain_mark(shape):
     raise AssertionError(f"an unknown shape: {shape}")
 
 
+def font_size(text):
+    """A text's box reaches 0.7 ems above its baseline, and 0.2 below."""
+    return text.box.height / 0.9
+
+
 def six_digits(color):
     return color[1:] if len(color) == 7 else "".join(2 * digit for digit in color[1:])
 
@@ -144,6 +152,7 @@ def read(path):
     assert set(root.attrib) == {"width", "height", "viewBox", "font-family"}, root.attrib
     left, top, width, height = numbers(root.get("viewBox"))
     assert (root.get("width"), root.get("height")) == ("210mm", "297mm"), "it isn't A4"
+    assert math.isclose(width, 210 * MM), "it's measured in other units"
     assert math.isclose(height / width, 297 / 210, rel_tol=0.001), "it doesn't fill its page"
 
     background, *shapes = shapes_in(root)

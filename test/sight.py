@@ -29,6 +29,16 @@ def take_near(marks, kind, x, y, distance):
     return take(marks, lambda mark: mark.kind == kind and math.dist(mark.box.center, (x, y)) < distance)
 
 
+def take_header_and_footer(marks):
+    """Returns the words down to the line beside the subtitle, and then those of the last line."""
+    rule = min(only(marks, "rule"), key=lambda mark: mark.box.top)
+    last = max(marks, key=lambda mark: mark.box.bottom)
+    header = take(marks, lambda mark: mark.box.top <= rule.box.top)
+    assert [mark for mark in header if mark.kind != "text"] == [rule], header
+    marks.remove(last)
+    return words_of(header), words_of([last])
+
+
 def take_rooms(marks):
     """Returns each room's circle and picture, in the order of the rooms' names."""
     rooms = {}

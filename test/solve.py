@@ -5,12 +5,13 @@ It solves each sheet with a solver of its own, and compares that with the printe
 the arrows in the key.
 """
 import math
+import re
 
 import paper
 from club import SAMPLES, command, printed_answer, printed_diaries, save, try_each
 from paper import GRAY, only
 from sight import (are_same_places, lines_of, relative, room_at, room_name, take, take_diaries,
-                   take_near, take_rooms, words_of)
+                   take_header_and_footer, take_near, take_rooms, words_of)
 
 DOORS = {"#cf3430": "red", "#2260b8": "blue"}
 YELLOW = "#ffeb99"
@@ -51,6 +52,16 @@ def renumbered(diaries, pictures, doors):
             {(names[room], door): names[to] for (room, door), to in doors.items()})
 
 
+def read_bodies(paths, subtitle, imprint):
+    """Returns the marks on each page, without the words that every page has to have."""
+    bodies = [paper.read(path).marks for path in paths]
+    for number, marks in enumerate(bodies, 1):
+        numbering = f" Page {number} of {len(paths)}" if len(paths) > 1 else ""
+        assert take_header_and_footer(marks) == (f"Map the Endless Hotel {subtitle}{numbering}", imprint)
+        assert marks, f"page {number} is blank"
+    return bodies
+
+
 # Where the doors were on the first blank map that had this many rooms.
 BLANK_DOORS = {}
 
@@ -68,10 +79,8 @@ def take_blank_map(marks):
     return rooms
 
 
-def read_sheet(path):
-    """Returns the blank map's rooms, each guest's name and diary, and the rest of the words."""
-    marks = paper.read(path).marks
-    rooms = take_blank_map(marks)
+def take_guests(marks):
+    """Returns the name and the diary of each guest on one page of the sheet."""
     guests = []
     for icons, captions in take_diaries(marks):
         assert captions == ["Lobby"] + [""] * (len(icons) // 2), captions
@@ -81,10 +90,32 @@ def read_sheet(path):
         guests.append((name.value, [icon.value for icon in icons]))
         for picture in icons[2::2]:
             [_line] = take_near(marks, "rule", picture.box.center[0], picture.box.bottom, first.width)
+    return guests
 
-    # All that's left is words, and the line beside the subtitle.
-    assert [mark.kind for mark in marks if mark.kind != "text"] == ["rule"], marks
-    return rooms, guests, words_of(marks)
+
+def check_sheet_order(pages):
+    """The instructions come before the first diary, and the blank map between the last and the tip."""
+    order = ""
+    for marks in pages:
+        for mark in sorted(marks, key=lambda mark: mark.box.top):
+            if mark.kind == "text" and mark.value.count(" ") > 1:
+                order += "w"
+            elif mark.kind == "picture" and mark.value != "blank":
+                order += "d"
+            elif mark.kind == "room":
+                order += "m"
+        order += "/"
+    assert re.fullmatch("w+d[d/]*m+w/", order), order
+
+
+def read_sheet(pages):
+    """Returns the blank map's rooms, each guest's name and diary, and the rest of the words."""
+    check_sheet_order(pages)
+    rooms = take_blank_map(pages[-1])
+    guests = [guest for marks in pages for guest in take_guests(marks)]
+    left = [mark for marks in pages for mark in marks]
+    assert only(left, "text") == left, left
+    return rooms, guests, " ".join(words_of(marks) for marks in pages if marks)
 
 
 def take_arrows(marks, rooms):
@@ -174,16 +205,16 @@ def check_key(path, blank_rooms, hung, doors, guests, imprint):
 
 
 def play(rooms, pictures, seed):
-    text, sheet, key = save(rooms, pictures, seed)
+    text, sheet, [key] = save(rooms, pictures, seed)
     imprint = command(rooms, pictures, seed)
 
     # The sheet sets the same puzzle as the printed text.
-    blank_rooms, guests, words = read_sheet(sheet)
+    blank_rooms, guests, words = read_sheet(read_bodies(sheet, f"A puzzle in {rooms} rooms", imprint))
     assert len(blank_rooms) == rooms and guests == printed_diaries(text)
     assert len({name for name, _ in guests}) == len(guests)
-    title, instructions, _, _, tip, *_ = (" ".join(block.split()) for block in text.split("\n\n"))
+    _, instructions, _, _, tip, *_ = (" ".join(block.split()) for block in text.split("\n\n"))
     assert f" just {rooms} rooms" in instructions
-    assert words == f"{title} A puzzle in {rooms} rooms {instructions} {tip} {imprint}", words
+    assert words == f"{instructions} {tip}", words
 
     # It has one solution, which uses every room and every door.
     diaries = [diary for _, diary in guests]
