@@ -38,9 +38,21 @@ fn save(made: Puzzle, recipe: Recipe, folder: Path) {
   var keys = List<Text>(), sheets = List<Text>()
 
   // The key comes first, so that a failure can't leave a sheet that nobody can mark.
-  save_pages([key.svg(made, recipe)], folder, "{name}-key", edit keys)
-  save_pages(sheet.svgs(made.clues(), recipe), folder, "{name}-sheet", edit sheets)
-  Log.line("saved {system.unquoted_line(wording.listed(sheets + keys))}")
+  {
+    save_pages([key.svg(made, recipe)], folder, "{name}-key", edit keys)
+    save_pages(sheet.svgs(made.clues(), recipe), folder, "{name}-sheet", edit sheets)
+  } catch e {
+    log_saved(sheets + keys)
+    fail e
+  }
+
+  log_saved(sheets + keys)
+}
+
+fn log_saved(names: [Text]) {
+  if not names.is_empty() {
+    Log.line("saved {system.unquoted_line(wording.listed(names))}")
+  }
 }
 
 // Adds each file's name to `saved`, once it's saved.

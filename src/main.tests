@@ -109,6 +109,24 @@ test "no sheet is saved without its key" with scenarios {
   })
 }
 
+test "a page that can't be saved is named, after those that were, and no more are" with scenarios {
+  with_tool(() => {
+    in_order: List<Text> = ["key", "sheet", "sheet-2"].map(page => "hotel-7-2-1-{page}.svg")
+    blocked = each(0..in_order.size)
+    _ = run_command("--seed 1 --out club/{in_order[blocked]}")
+    result = run_command("--rooms 7 --pictures 2 --seed 1 --out club")
+    expect result.exit_code == 1 and result.stdout == ""
+
+    (saved, some(failure)) = result.stderr.cut_text("hotel: ") else panic("nothing was reported")
+    expect failure.contains(in_order[blocked])
+    expect saved.is_empty() == (blocked == 0)
+    for index, name in in_order {
+      expect (read_file("club/{name}") is not none) == (index < blocked)
+      expect saved.contains(name) == (index < blocked)
+    }
+  })
+}
+
 test "two runs can save in one folder at the same time" with scenarios {
   with_tool(() => {
     check_concurrent("--rooms 3 --seed 1 --out club", "--rooms 3 --seed {each(1, 2)} --out club")
