@@ -4,7 +4,7 @@ import vectors { vec2 }
 import ./arrows { Arrow }
 import ./art { at, framed, label }
 import ./hotel { Diary, Hotel }
-import ./page
+import ./page { Block }
 import ./puzzle { Puzzle, Recipe }
 import ./ring { Ring }
 import ./strip
@@ -14,24 +14,27 @@ import ./wording { guest_name, room_name }
 const panel_width = 400.0
 const heading_height = 26.0
 const gutter = 24.0
+const width = 2.0 * panel_width + gutter
 const steps_per_line = 6
 const strip_scale = 0.8
 
-data Panel { drawing: Html, height: F64 }
+// Two rows of walks fit on a page at this scale, unless they're unusually long.
+const least_scale = 0.88
 
-pub fn svg(made: Puzzle, recipe: Recipe) -> Text {
+// Returns an SVG file for each page.
+pub fn svgs(made: Puzzle, recipe: Recipe) -> List<Text> {
   all_arrows = arrows.lay_out(made.answer)
-  var panels: List<Panel> = [map_panel(made.answer, all_arrows)]
+  var panels: List<Block> = [map_panel(made.answer, all_arrows)]
   for index, diary in made.diaries {
     panels.push(diary_panel(guest_name(index), diary, made.answer, all_arrows))
   }
 
-  // A grid that's up to one row longer than it's wide is about the shape of the page.
-  var columns = 2
-  while columns * (columns + 1) < panels.size { columns += 1 }
+  page.svgs("The key", recipe, panels, in_rows, least_scale)
+}
 
+fn in_rows(panels: [Block]) -> Block {
   var parts = List<Html>(), y = 0.0
-  for row in panels.chunks(columns) {
+  for row in panels.chunks(2) {
     var height = 0.0
     for panel in row { height = max(height, panel.height) }
     for column, panel in row {
@@ -42,16 +45,10 @@ pub fn svg(made: Puzzle, recipe: Recipe) -> Text {
     y += height + gutter
   }
 
-  width = F64(columns) * (panel_width + gutter) - gutter
-  page.svg(
-    "The key",
-    recipe,
-    page.Block { drawing: Html.join(parts), width, height: y - gutter },
-    "",
-  )
+  Block { drawing: Html.join(parts), width, height: y - gutter }
 }
 
-fn map_panel(answer: Hotel, all_arrows: [Arrow]) -> Panel {
+fn map_panel(answer: Hotel, all_arrows: [Arrow]) -> Block {
   rooms = Ring { room_count: answer.rooms.size }
   var map = List<Html>()
   for index, room in answer.rooms { map.push(rooms.draw_room(index, framed(room.picture))) }
@@ -68,10 +65,10 @@ fn map_panel(answer: Hotel, all_arrows: [Arrow]) -> Panel {
     at(vec2(panel_width / 2.0, below + 31.0), label("The numbers count the doors taken.", 15.0)),
   ]
 
-  Panel { drawing: Html.join(parts), height: below + 50.0 }
+  Block { drawing: Html.join(parts), width: panel_width, height: below + 50.0 }
 }
 
-fn diary_panel(guest: Str, diary: Diary, answer: Hotel, all_arrows: [Arrow]) -> Panel {
+fn diary_panel(guest: Str, diary: Diary, answer: Hotel, all_arrows: [Arrow]) -> Block {
   route = answer.route(diary.doors())
   solved = strip.draw(diary, steps_per_line, steps => label(room_name(route[steps]), 14.0))
   corner = vec2(
@@ -86,7 +83,7 @@ fn diary_panel(guest: Str, diary: Diary, answer: Hotel, all_arrows: [Arrow]) -> 
   ]
 
   height = corner.y + strip_scale * strip.height(diary, steps_per_line) + 6.0
-  Panel { drawing: Html.join(parts), height }
+  Block { drawing: Html.join(parts), width: panel_width, height }
 }
 
 fn heading(words: Str) -> Html { at(vec2(16.0, 30.0), label(words, 20.0, "start")) }

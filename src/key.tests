@@ -4,11 +4,23 @@ import ./wiring { Scale }
 test "the key has a panel for each diary, which ends with that diary" {
   recipe = Recipe { scale: Scale { rooms: each(3, 5, 8), pictures: 2 }, seed: each(1, 2, 3) }
   made = puzzle.make(recipe)
-  file = svg(made, recipe)
+  file = svgs(made, recipe).join("")
   panels = file.split_text(`class="panel"`).list()
   expect panels.size == 2 + made.diaries.size
   for index, diary in made.diaries {
     expect panels[2 + index].contains(guest_name(index))
     expect icons(panels[2 + index].cut_text(`class="diary"`).1 else "") == icons_of(diary)
   }
+}
+
+fn panel_counts(heights: [F64]) -> List<Int> {
+  panels = heights.map(height => Block { drawing: "", width: panel_width, height })
+  recipe = Recipe { scale: Scale { rooms: 3, pictures: 2 }, seed: 1 }
+  page.svgs("", recipe, panels, in_rows, least_scale).map(file => Int(file.count(`class="panel"`)))
+}
+
+test "a walk that fits stays on its page, even if the one that would stand beside it doesn't" {
+  expect "{panel_counts([595.0, 595.0, 541.0, 541.0])}" == "[4]"
+  expect "{panel_counts([595.0, 595.0, 541.0, 595.0])}" == "[3, 1]"
+  expect "{panel_counts([595.0, 595.0, 595.0, 595.0])}" == "[2, 2]"
 }

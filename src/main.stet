@@ -39,7 +39,7 @@ fn save(made: Puzzle, recipe: Recipe, folder: Path) {
 
   // The key comes first, so that a failure can't leave a sheet that nobody can mark.
   {
-    save_pages([key.svg(made, recipe)], folder, "{name}-key", edit keys)
+    save_pages(key.svgs(made, recipe), folder, "{name}-key", edit keys)
     save_pages(sheet.svgs(made.clues(), recipe), folder, "{name}-sheet", edit sheets)
   } catch e {
     log_saved(sheets + keys)

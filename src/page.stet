@@ -43,7 +43,7 @@ fn page_number(page: Int, page_count: Int) -> Html {
   at(vec2(page_width - margin, 94.0), label("Page {page} of {page_count}", 15.0, "end"))
 }
 
-pub fn svg(subtitle: Str, recipe: Recipe, body: Block, numbering: Html) -> Text {
+fn svg(subtitle: Str, recipe: Recipe, body: Block, numbering: Html) -> Text {
   scale = scale_to_fit(body)
   middle = page_width / 2.0
   parts = [

@@ -6,7 +6,7 @@ from itertools import combinations, pairwise
 import paper
 from club import SAMPLES, save, try_each
 from paper import MM, Box, only
-from sight import take_header_and_footer
+from sight import lines_of, take_header_and_footer
 
 # The room on a page between the header and the footer.
 BODY_HEIGHT = 253.5 * MM
@@ -112,15 +112,26 @@ def check_key(page):
         check_panel(panel, [mark for mark in page.marks if mark.box.overlaps(panel.box)])
 
 
+def check_key_is_full(marks, next_marks):
+    """The next page's first walk wouldn't fit beside this page's last, or 6 mm below it."""
+    last_row = lines_of(only(marks, "panel"))[-1]
+    walk = lines_of(only(next_marks, "panel"))[0][0].box
+    height = walk.height * last_row[0].box.width / walk.width
+    extra = height - last_row[0].box.height if len(last_row) == 1 else 6 * MM + height
+    assert height_of(marks) + extra > BODY_HEIGHT
+
+
 def check(*puzzle):
-    _, sheet, [key] = save(*puzzle)
-    sheet = [paper.read(path) for path in sheet]
+    sheet, key = ([paper.read(path) for path in paths] for paths in save(*puzzle)[1:])
     for page in sheet:
         check_sheet(page)
         check_sheet_sizes(body_of(page))
     for page, following in pairwise(sheet):
         check_sheet_is_full(body_of(page), body_of(following))
-    check_key(paper.read(key))
+    for page in key:
+        check_key(page)
+    for page, following in pairwise(key):
+        check_key_is_full(body_of(page), body_of(following))
 
 
 # In these, step numbers once hid an arrowhead, a door or other numbers, or crossed a border.

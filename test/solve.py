@@ -189,12 +189,16 @@ def check_trace(marks, blank_rooms, hung, doors, name, diary):
     assert [mark.value for mark in marks] == [f"{name}'s walk"], marks
 
 
-def check_key(path, blank_rooms, hung, doors, guests, imprint):
-    marks = paper.read(path).marks
-    panels = [panel for row in lines_of(take(marks, lambda mark: mark.kind == "panel")) for panel in row]
-    real, *traces = [take(marks, lambda mark: panel.box.holds(mark.box)) for panel in panels]
-    assert words_of(marks) == f"Map the Endless Hotel The key {imprint}"
+def take_panels(marks):
+    """Returns the marks inside each border on one page of the key, which has no others."""
+    borders = [panel for row in lines_of(take(marks, lambda mark: mark.kind == "panel")) for panel in row]
+    panels = [take(marks, lambda mark: border.box.holds(mark.box)) for border in borders]
+    assert not marks, marks
+    return panels
 
+
+def check_key(pages, blank_rooms, hung, doors, guests):
+    real, *traces = [panel for marks in pages for panel in take_panels(marks)]
     assert take_map(real, blank_rooms) == {
         "pictures": hung, "doors": doors,
         "gray arrows": [], "yellow doors": set(), "yellow rooms": set(), "steps": [],
@@ -205,7 +209,7 @@ def check_key(path, blank_rooms, hung, doors, guests, imprint):
 
 
 def play(rooms, pictures, seed):
-    text, sheet, [key] = save(rooms, pictures, seed)
+    text, sheet, key = save(rooms, pictures, seed)
     imprint = command(rooms, pictures, seed)
 
     # The sheet sets the same puzzle as the printed text.
@@ -227,7 +231,7 @@ def play(rooms, pictures, seed):
     assert printed_answer(text) == [
         [room_name(room), picture, room_name(doors[room, "red"]), room_name(doors[room, "blue"])]
         for room, picture in enumerate(hung)]
-    check_key(key, blank_rooms, hung, doors, guests, imprint)
+    check_key(read_bodies(key, "The key", imprint), blank_rooms, hung, doors, guests)
 
 
 try_each(SAMPLES, play)
