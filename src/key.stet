@@ -5,6 +5,7 @@ import ./arrows { Arrow }
 import ./art { at, framed, label }
 import ./hotel { Diary, Hotel }
 import ./page { Block }
+import ./paging
 import ./puzzle { Puzzle, Recipe }
 import ./ring { Ring }
 import ./strip
@@ -14,9 +15,12 @@ import ./wording { guest_name, room_name }
 const panel_width = 400.0
 const heading_height = 26.0
 const gutter = 24.0
-const width = 2.0 * panel_width + gutter
+const body_width = 2.0 * panel_width + gutter
 const steps_per_line = 6
 const strip_scale = 0.8
+
+// From this many rooms up, the real map is as wide as the page, so that its frames are over 8 mm.
+const least_rooms_for_wide_map = 7
 
 // Two rows of walks fit on a page at this scale, unless they're unusually long.
 const least_scale = 0.88
@@ -34,18 +38,23 @@ pub fn svgs(made: Puzzle, recipe: Recipe) -> List<Text> {
 
 fn in_rows(panels: [Block]) -> Block {
   var parts = List<Html>(), y = 0.0
-  for row in panels.chunks(2) {
+  for span in paging.fill(panels, fit_side_by_side) {
+    row = panels[span.start..span.end]
     var height = 0.0
     for panel in row { height = max(height, panel.height) }
     for column, panel in row {
       place = vec2(F64(column) * (panel_width + gutter), y)
-      parts.push(at(place, Html.join([border(height), panel.drawing])))
+      parts.push(at(place, Html.join([border(panel.width, height), panel.drawing])))
     }
 
     y += height + gutter
   }
 
-  Block { drawing: Html.join(parts), width, height: y - gutter }
+  Block { drawing: Html.join(parts), width: body_width, height: y - gutter }
+}
+
+fn fit_side_by_side(panels: [Block]) -> Bool {
+  panels.sum(panel => panel.width + gutter) - gutter <= body_width
 }
 
 fn map_panel(answer: Hotel, all_arrows: [Arrow]) -> Block {
@@ -54,18 +63,16 @@ fn map_panel(answer: Hotel, all_arrows: [Arrow]) -> Block {
   for index, room in answer.rooms { map.push(rooms.draw_room(index, framed(room.picture))) }
   for arrow in all_arrows { map.push(arrow.bold(rooms)) }
 
-  below = heading_height + panel_width
+  width = if rooms.room_count >= least_rooms_for_wide_map { body_width } else { panel_width }
+  below = heading_height + width
   parts = [
     heading("The real map"),
-    fitted(answer, Html.join(map)),
-    at(
-      vec2(panel_width / 2.0, below + 10.0),
-      label("Each guest's walk is traced in yellow.", 15.0),
-    ),
-    at(vec2(panel_width / 2.0, below + 31.0), label("The numbers count the doors taken.", 15.0)),
+    fitted(rooms, Html.join(map), width),
+    at(vec2(width / 2.0, below + 10.0), label("Each guest's walk is traced in yellow.", 15.0)),
+    at(vec2(width / 2.0, below + 31.0), label("The numbers count the doors taken.", 15.0)),
   ]
 
-  Block { drawing: Html.join(parts), width: panel_width, height: below + 50.0 }
+  Block { drawing: Html.join(parts), width, height: below + 50.0 }
 }
 
 fn diary_panel(guest: Str, diary: Diary, answer: Hotel, all_arrows: [Arrow]) -> Block {
@@ -78,7 +85,11 @@ fn diary_panel(guest: Str, diary: Diary, answer: Hotel, all_arrows: [Arrow]) -> 
 
   parts = [
     heading("{guest}'s walk"),
-    fitted(answer, trace.draw(answer, all_arrows, diary)),
+    fitted(
+      Ring { room_count: answer.rooms.size },
+      trace.draw(answer, all_arrows, diary),
+      panel_width,
+    ),
     at(corner, solved, scale: strip_scale),
   ]
 
@@ -88,15 +99,13 @@ fn diary_panel(guest: Str, diary: Diary, answer: Hotel, all_arrows: [Arrow]) -> 
 
 fn heading(words: Str) -> Html { at(vec2(16.0, 30.0), label(words, 20.0, "start")) }
 
-fn border(height: F64) -> Html {
+fn border(width: F64, height: F64) -> Html {
   """
-    <rect class="panel" width="{art.number(panel_width)}" height="{art.number(height)}" rx="6" fill="none" stroke="{art.faint}"/>
+    <rect class="panel" width="{art.number(width)}" height="{art.number(height)}" rx="6" fill="none" stroke="{art.faint}"/>
     """
 }
 
-// Shrinks a map into the square below a panel's heading.
-fn fitted(answer: Hotel, map: Html) -> Html {
-  reach = Ring { room_count: answer.rooms.size }.reach()
-  center = vec2(panel_width / 2.0, heading_height + panel_width / 2.0)
-  at(center, map, scale: panel_width / (2.0 * reach))
+// Fits a map to the square below a panel's heading.
+fn fitted(rooms: Ring, map: Html, width: F64) -> Html {
+  at(vec2(width / 2.0, heading_height + width / 2.0), map, scale: width / (2.0 * rooms.reach()))
 }

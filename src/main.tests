@@ -83,12 +83,12 @@ test "a large puzzle is saved as several pages, and each file is named" with sce
     expect run_command("{puzzle} --out club") == CommandResult {
       stdout: run_command(puzzle).stdout,
       stderr: "saved hotel-7-2-1-sheet.svg, hotel-7-2-1-sheet-2.svg, hotel-7-2-1-key.svg, "
-        + "hotel-7-2-1-key-2.svg and hotel-7-2-1-key-3.svg\n",
+        + "hotel-7-2-1-key-2.svg, hotel-7-2-1-key-3.svg and hotel-7-2-1-key-4.svg\n",
     }
 
     expect read_file("club/hotel-7-2-1-sheet.svg") is some(one) and one.contains("Page 1 of 2")
     expect read_file("club/hotel-7-2-1-sheet-2.svg") is some(two) and two.contains("Page 2 of 2")
-    expect read_file("club/hotel-7-2-1-key-2.svg") is some(key) and key.contains("Page 2 of 3")
+    expect read_file("club/hotel-7-2-1-key-2.svg") is some(key) and key.contains("Page 2 of 4")
   })
 }
 
@@ -114,7 +114,7 @@ test "no sheet is saved without its key" with scenarios {
 test "a page that can't be saved is named, after those that were, and no more are" with scenarios {
   with_tool(() => {
     in_order: List<Text> =
-      ["key", "key-2", "key-3", "sheet", "sheet-2"].map(page => "hotel-7-2-1-{page}.svg")
+      ["key", "key-2", "key-3", "key-4", "sheet", "sheet-2"].map(page => "hotel-7-2-1-{page}.svg")
     blocked = each(0..in_order.size)
     _ = run_command("--seed 1 --out club/{in_order[blocked]}")
     result = run_command("--rooms 7 --pictures 2 --seed 1 --out club")

@@ -112,17 +112,29 @@ def check_key(page):
         check_panel(panel, [mark for mark in page.marks if mark.box.overlaps(panel.box)])
 
 
+def check_real_map_size(marks):
+    """From seven rooms up, the map that's marked from has frames of 8 mm."""
+    border = lines_of(only(marks, "panel"))[0][0].box
+    for frame in only(marks, "picture"):
+        assert not border.holds(frame.box) or frame.box.width >= 8 * MM, f"too small: {frame}"
+
+
 def check_key_is_full(marks, next_marks):
-    """The next page's first walk wouldn't fit beside this page's last, or 6 mm below it."""
-    last_row = lines_of(only(marks, "panel"))[-1]
+    """The next page's first walk wouldn't fit beside this page's last row, or 6 mm below it."""
+    def scale(some):
+        """A heading is drawn at its page's scale."""
+        return paper.font_size(min(only(some, "text"), key=lambda text: text.box.top))
+
+    last_row = [panel.box for panel in lines_of(only(marks, "panel"))[-1]]
     walk = lines_of(only(next_marks, "panel"))[0][0].box
-    height = walk.height * last_row[0].box.width / walk.width
-    extra = height - last_row[0].box.height if len(last_row) == 1 else 6 * MM + height
+    height = walk.height * scale(marks) / scale(next_marks)
+    is_half_empty = sum(panel.width for panel in last_row) < 105 * MM
+    extra = height - last_row[0].height if is_half_empty else 6 * MM + height
     assert height_of(marks) + extra > BODY_HEIGHT
 
 
-def check(*puzzle):
-    sheet, key = ([paper.read(path) for path in paths] for paths in save(*puzzle)[1:])
+def check(rooms, pictures, seed):
+    sheet, key = ([paper.read(path) for path in paths] for paths in save(rooms, pictures, seed)[1:])
     for page in sheet:
         check_sheet(page)
         check_sheet_sizes(body_of(page))
@@ -130,6 +142,8 @@ def check(*puzzle):
         check_sheet_is_full(body_of(page), body_of(following))
     for page in key:
         check_key(page)
+    if rooms >= 7:
+        check_real_map_size(key[0].marks)
     for page, following in pairwise(key):
         check_key_is_full(body_of(page), body_of(following))
 
