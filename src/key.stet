@@ -7,7 +7,7 @@ import ./hotel { Diary, Hotel }
 import ./page { Block }
 import ./paging
 import ./puzzle { Puzzle, Recipe }
-import ./ring { Ring }
+import ./ring { Ring, usual_name_size }
 import ./strip
 import ./trace
 import ./wording { guest_name, room_name }
@@ -22,8 +22,12 @@ const strip_scale = 0.8
 // From this many rooms up, the real map is as wide as the page, so that its frames are over 8 mm.
 const least_rooms_for_wide_map = 7
 
-// Two rows of walks fit on a page at this scale, unless they're unusually long.
+// Two rows of walks fit on a page at this scale, unless they're unusually long. Even with ten
+// rooms, a frame is still 4 mm wide, and the names below a diary's pictures are over 6 points.
 const least_scale = 0.88
+
+// A room's name has to print at 6 points. The rest allows for rounding in the file.
+const least_name_size = 6.05 * page.point
 
 // Returns an SVG file for each page.
 pub fn svgs(made: Puzzle, recipe: Recipe) -> List<Text> {
@@ -58,12 +62,12 @@ fn fit_side_by_side(panels: [Block]) -> Bool {
 }
 
 fn map_panel(answer: Hotel, all_arrows: [Arrow]) -> Block {
-  rooms = Ring { room_count: answer.rooms.size }
+  width = if answer.rooms.size >= least_rooms_for_wide_map { body_width } else { panel_width }
+  rooms = legible_ring(answer, width)
   var map = List<Html>()
   for index, room in answer.rooms { map.push(rooms.draw_room(index, framed(room.picture))) }
   for arrow in all_arrows { map.push(arrow.bold(rooms)) }
 
-  width = if rooms.room_count >= least_rooms_for_wide_map { body_width } else { panel_width }
   below = heading_height + width
   parts = [
     heading("The real map"),
@@ -76,6 +80,7 @@ fn map_panel(answer: Hotel, all_arrows: [Arrow]) -> Block {
 }
 
 fn diary_panel(guest: Str, diary: Diary, answer: Hotel, all_arrows: [Arrow]) -> Block {
+  rooms = legible_ring(answer, panel_width)
   route = answer.route(diary.doors())
   solved = strip.draw(diary, steps_per_line, steps => label(room_name(route[steps]), 14.0))
   corner = vec2(
@@ -85,11 +90,7 @@ fn diary_panel(guest: Str, diary: Diary, answer: Hotel, all_arrows: [Arrow]) -> 
 
   parts = [
     heading("{guest}'s walk"),
-    fitted(
-      Ring { room_count: answer.rooms.size },
-      trace.draw(answer, all_arrows, diary),
-      panel_width,
-    ),
+    fitted(rooms, trace.draw(answer, all_arrows, diary, rooms), panel_width),
     at(corner, solved, scale: strip_scale),
   ]
 
@@ -107,5 +108,14 @@ fn border(width: F64, height: F64) -> Html {
 
 // Fits a map to the square below a panel's heading.
 fn fitted(rooms: Ring, map: Html, width: F64) -> Html {
-  at(vec2(width / 2.0, heading_height + width / 2.0), map, scale: width / (2.0 * rooms.reach()))
+  at(vec2(width / 2.0, heading_height + width / 2.0), map, scale: map_scale(rooms, width))
+}
+
+fn map_scale(rooms: Ring, width: F64) -> F64 { width / (2.0 * rooms.reach()) }
+
+// A map that shrinks a long way to fit this width has larger names, so that they can still be read.
+fn legible_ring(answer: Hotel, width: F64) -> Ring {
+  rooms = Ring { room_count: answer.rooms.size }
+  scale = least_scale * map_scale(rooms, width)
+  Ring { ..rooms, name_size: max(usual_name_size, least_name_size / scale) }
 }

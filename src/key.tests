@@ -1,4 +1,6 @@
+import ./hotel { Door, Room }
 import ./reading { icons, icons_of }
+import ./samples { longest_diary }
 import ./wiring { Scale }
 
 test "the key has a panel for each diary, which ends with that diary" {
@@ -23,4 +25,23 @@ test "a walk that fits stays on its page, even if the one that would stand besid
   expect "{panel_counts([595.0, 595.0, 541.0, 541.0])}" == "[4]"
   expect "{panel_counts([595.0, 595.0, 541.0, 595.0])}" == "[3, 1]"
   expect "{panel_counts([595.0, 595.0, 595.0, 595.0])}" == "[2, 2]"
+}
+
+test "even on a page that's shrunk as far as it may be, names and frames are large enough" {
+  room_count = each(3..=10)
+  answer = Hotel { rooms: List.filled(room_count, Room { picture: :sun, red: 0, blue: 0 }) }
+  mm = least_scale * 210.0 / 848.0
+  for width in [panel_width, body_width] {
+    rooms = legible_ring(answer, width)
+    expect rooms.name_size * map_scale(rooms, width) * mm >= 6.0 * 25.4 / 72.0
+    expect 40.0 * map_scale(rooms, width) * mm >= if width == body_width { 8.0 } else { 4.0 }
+  }
+}
+
+test "the longest walk fits on a page by itself" {
+  recipe = Recipe { scale: Scale { rooms: 10, pictures: 2 }, seed: 1 }
+  answer = puzzle.make(recipe).answer
+  diary = answer.diary(List.filled(longest_diary, Door.red))
+  panel = diary_panel("Ada", diary, answer, arrows.lay_out(answer))
+  expect page.svgs("", recipe, [panel], in_rows, least_scale).size == 1
 }

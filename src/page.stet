@@ -12,6 +12,9 @@ const margin = 44.0
 const header_height = 118.0
 const footer_height = 56.0
 
+// One point of type, as printed.
+pub const point = page_width / 210.0 * 25.4 / 72.0
+
 // A drawing that's never split between pages. It reaches right and down from the origin.
 pub data Block { drawing: Html, width: F64, height: F64 }
 

@@ -9,8 +9,9 @@ import ./hotel { Door, lobby }
 import ./wording { room_name }
 
 pub const room_radius = 48.0
+pub const usual_name_size = 15.0
 
-pub data Ring { room_count: Size }
+pub data Ring { room_count: Size, name_size: F64 = usual_name_size }
 
 pub fn Ring.radius(self) -> F64 { 70.0 + 24.0 * F64(@room_count) }
 
@@ -38,9 +39,12 @@ pub fn Ring.door_bounds(self, room: Size, angle: F64, scale: F64) -> Bounds {
   Bounds.around(@door_place(room, angle, scale), 18.0 * scale, 28.0 * scale)
 }
 
+fn Ring.name_growth(self) -> F64 { @name_size - usual_name_size }
+
 // Around a room's picture and name.
 pub fn Ring.contents_bounds(self, room: Size) -> Bounds {
-  Bounds.around(@center_of(room), 40.0, 62.0)
+  name_width = 0.53 * @name_size * F64(room_name(room).size)
+  Bounds.around(@center_of(room), max(40.0, name_width), 62.0 + @name_growth())
 }
 
 pub fn Ring.draw_door(self, room: Size, angle: F64, door: Door, scale: F64 = 1.0) -> Html {
@@ -49,7 +53,14 @@ pub fn Ring.draw_door(self, room: Size, angle: F64, door: Door, scale: F64 = 1.0
 
 pub fn Ring.draw_room(self, room: Size, picture: Html, fill: Str = "#faf6ec") -> Html {
   thickness = if room == lobby { 4 } else { 2 }
-  inside = [at(vec2(0.0, -9.0), picture), at(vec2(0.0, 28.0), label(room_name(room), 15.0))]
+
+  // A larger name moves up to where the room is wider, away from the doors, and the picture makes
+  // way.
+  inside = [
+    at(vec2(0.0, -9.0 - 0.4 * @name_growth()), picture),
+    at(vec2(0.0, 28.0 - 0.3 * @name_growth()), label(room_name(room), @name_size)),
+  ]
+
   at(@center_of(room), """
     <g class="room"><circle r="{art.number(room_radius)}" fill="{fill}" stroke="{art.ink}" stroke-width="{thickness}"/>{Html.join(inside)}</g>
     """)

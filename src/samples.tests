@@ -3,9 +3,11 @@ import ./hotel { Diary, Door, Hotel, Picture, Room }
 import ./puzzle { Puzzle, Recipe, make }
 import ./wiring { Scale }
 
-// How many steps a diary can have. A guest strolls through at most 6 doors, and then a shortest
+// A guest strolls through at most 6 doors, and then a shortest
 // walk tells two maps of n rooms apart within 2n - 2 more.
-pub type Length = Int where 0 <= it <= 24
+pub const longest_diary = 24
+
+pub type Length = Int where 0 <= it <= longest_diary
 
 pub fn hotel_of(rooms: [(Picture, Size, Size)]) -> Hotel {
   Hotel { rooms: rooms.map(((picture, red, blue)) => Room { picture, red, blue }) }

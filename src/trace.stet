@@ -18,8 +18,7 @@ const badge_scales = [1.0, 0.9, 0.8, 0.7, 0.6, 0.5, 0.4]
 data Badge { numbers: Text, door: Door, place: Point, scale: F64 }
 
 // Highlights the doors that the guest took, and numbers each with its steps. The rest are gray.
-pub fn draw(answer: Hotel, arrows: [Arrow], diary: Diary) -> Html {
-  rooms = Ring { room_count: answer.rooms.size }
+pub fn draw(answer: Hotel, arrows: [Arrow], diary: Diary, rooms: Ring) -> Html {
   route = answer.route(diary.doors())
   var under = List<Html>(), over = List<Html>(), badges = List<Badge>()
   taken = arrows.filter(arrow => not steps_through(arrow, route, diary).is_empty())

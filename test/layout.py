@@ -1,6 +1,8 @@
 #!/usr/bin/env python3
 """Checks that all of each sheet and key is on its page and large enough, that nothing covers a
 clue, and that no paper is wasted."""
+import math
+import re
 from itertools import combinations, pairwise
 
 import paper
@@ -10,6 +12,7 @@ from sight import lines_of, take_header_and_footer
 
 # The room on a page between the header and the footer.
 BODY_HEIGHT = 253.5 * MM
+POINT = 25.4 / 72 * MM
 
 
 def check_margins(page):
@@ -83,10 +86,26 @@ def letter_of(door):
     return door._replace(box=Box(x - half, y - half, x + half, y + half))
 
 
+def room_names(marks):
+    return [text for text in only(marks, "text") if re.fullmatch(r"Lobby|10\d", text.value)]
+
+
+def check_names_are_clear(marks):
+    """A large name stays in its room, and the round top of a door on the wall doesn't reach it."""
+    for room in only(marks, "room"):
+        [name] = (name.box for name in room_names(marks) if room.box.holds(name.box))
+        for corner in (name.left, name.bottom), (name.right, name.bottom):
+            assert math.dist(corner, room.box.center) < room.box.width / 2, name
+            for door in only(marks, "door"):
+                radius = door.box.width / 2
+                assert math.dist(corner, (door.box.center[0], door.box.top + radius)) > radius, door
+
+
 def check_panel(panel, marks):
     for mark in marks:
         assert panel.box.holds(mark.box), f"across a border: {mark}"
     check_apart(only(marks, "picture", "text"))
+    check_names_are_clear(marks)
 
     # Doors and arrowheads share a round wall, where their corners can touch.
     for door in only(marks, "door"):
@@ -110,6 +129,12 @@ def check_key(page):
         panel.box.holds(mark.box) for panel in panels)] + panels)
     for panel in panels:
         check_panel(panel, [mark for mark in page.marks if mark.box.overlaps(panel.box)])
+
+
+def size_to_spare(marks):
+    """How many times larger the key's names and frames are than 6 points and 4 mm, at the least."""
+    return min(*(paper.font_size(name) / (6 * POINT) for name in room_names(marks)),
+               *(frame.box.width / (4 * MM) for frame in only(marks, "picture")))
 
 
 def check_real_map_size(marks):
@@ -142,6 +167,7 @@ def check(rooms, pictures, seed):
         check_sheet_is_full(body_of(page), body_of(following))
     for page in key:
         check_key(page)
+        assert size_to_spare(page.marks) >= 1, "a name or a frame is too small"
     if rooms >= 7:
         check_real_map_size(key[0].marks)
     for page, following in pairwise(key):
