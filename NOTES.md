@@ -41,7 +41,8 @@ None.
   little. So one page can be drawn up to a tenth smaller than the next. The sheet and the key of
   `--seed 1` are one page each.
 - The key's walks stand two to a row. From seven rooms up, the real map is as wide as the page. From
-  six rooms up, the names on the key's small maps are larger in proportion to their rooms.
+  six rooms up, the names on the key's small maps are larger in proportion to their rooms. A diary
+  of over 12 steps is drawn a little smaller there, so that four walks can usually share a page.
 - Every page has the title, says whether it's the puzzle or the key, and ends with the command. Where
   there are several, each says "Page 2 of 3" at the top. The sheet and the key are counted separately.
 - `--out` makes its folder, and replaces files of the same name. It saves all of the key's pages,

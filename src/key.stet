@@ -14,10 +14,9 @@ import ./wording { guest_name, room_name }
 
 const panel_width = 400.0
 const heading_height = 26.0
+const caption_size = 14.0
 const gutter = 24.0
 const body_width = 2.0 * panel_width + gutter
-const steps_per_line = 6
-const strip_scale = 0.8
 
 // From this many rooms up, the real map is as wide as the page, so that its frames are over 8 mm.
 const least_rooms_for_wide_map = 7
@@ -82,7 +81,8 @@ fn map_panel(answer: Hotel, all_arrows: [Arrow]) -> Block {
 fn diary_panel(guest: Str, diary: Diary, answer: Hotel, all_arrows: [Arrow]) -> Block {
   rooms = legible_ring(answer, panel_width)
   route = answer.route(diary.doors())
-  solved = strip.draw(diary, steps_per_line, steps => label(room_name(route[steps]), 14.0))
+  (steps_per_line, strip_scale) = strip_layout(diary.steps.size)
+  solved = strip.draw(diary, steps_per_line, steps => label(room_name(route[steps]), caption_size))
   corner = vec2(
     (panel_width - strip_scale * strip.width(steps_per_line)) / 2.0,
     heading_height + panel_width,
@@ -96,6 +96,12 @@ fn diary_panel(guest: Str, diary: Diary, answer: Hotel, all_arrows: [Arrow]) -> 
 
   height = corner.y + strip_scale * strip.height(diary, steps_per_line) + 6.0
   Block { drawing: Html.join(parts), width: panel_width, height }
+}
+
+// Returns the steps on each line of a diary, and its scale. Over 12 steps, it's packed tighter,
+// since with a third line two rows of walks might not share a page.
+fn strip_layout(step_count: Size) -> (Int, F64) {
+  if step_count <= 12 { (6, 0.8) } else { (7, 0.71) }
 }
 
 fn heading(words: Str) -> Html { at(vec2(16.0, 30.0), label(words, 20.0, "start")) }

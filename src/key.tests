@@ -45,3 +45,14 @@ test "the longest walk fits on a page by itself" {
   panel = diary_panel("Ada", diary, answer, arrows.lay_out(answer))
   expect page.svgs("", recipe, [panel], in_rows, least_scale).size == 1
 }
+
+test "the names below a diary's pictures are 6 points, however long it is" {
+  (_, strip_scale) = strip_layout(each(0..=longest_diary))
+  expect caption_size * strip_scale * least_scale * 210.0 / 848.0 >= 6.0 * 25.4 / 72.0
+}
+
+test "walks of up to 14 steps go four to a page" {
+  recipe = Recipe { scale: Scale { rooms: 10, pictures: 2 }, seed: 146 }
+  counts = svgs(puzzle.make(recipe), recipe).map(file => file.count(`class="panel"`))
+  expect "{counts}" == "[1, 4, 4, 4]"
+}
