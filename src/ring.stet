@@ -54,11 +54,12 @@ pub fn Ring.draw_door(self, room: Size, angle: F64, door: Door, scale: F64 = 1.0
 pub fn Ring.draw_room(self, room: Size, picture: Html, fill: Str = "#faf6ec") -> Html {
   thickness = if room == lobby { 4 } else { 2 }
 
-  // A larger name moves up to where the room is wider, away from the doors, and the picture makes
-  // way.
+  // A larger name moves up to where the room is wider, and the picture makes way. The lobby's name
+  // is long enough to reach the doors below it, so there they both move further.
+  lift = @name_growth() * if room == lobby { 0.8 } else { 0.4 }
   inside = [
-    at(vec2(0.0, -9.0 - 0.4 * @name_growth()), picture),
-    at(vec2(0.0, 28.0 - 0.3 * @name_growth()), label(room_name(room), @name_size)),
+    at(vec2(0.0, -9.0 - lift), picture),
+    at(vec2(0.0, 28.0 - lift + 0.1 * @name_growth()), label(room_name(room), @name_size)),
   ]
 
   at(@center_of(room), """

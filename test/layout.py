@@ -91,13 +91,15 @@ def room_names(marks):
 
 
 def check_names_are_clear(marks):
-    """A large name stays in its room, and the round top of a door on the wall doesn't reach it."""
+    """A large name stays in its room, and no door on the wall reaches it or the picture above it."""
     for room in only(marks, "room"):
         [name] = (name.box for name in room_names(marks) if room.box.holds(name.box))
+        [picture] = (picture.box for picture in only(marks, "picture") if room.box.holds(picture.box))
+        assert not any(door.box.overlaps(picture) for door in only(marks, "door")), picture
         for corner in (name.left, name.bottom), (name.right, name.bottom):
             assert math.dist(corner, room.box.center) < room.box.width / 2, name
             for door in only(marks, "door"):
-                radius = door.box.width / 2
+                radius = door.box.width / 2  # Its top is round.
                 assert math.dist(corner, (door.box.center[0], door.box.top + radius)) > radius, door
 
 
@@ -177,4 +179,7 @@ def check(rooms, pictures, seed):
 # In these, step numbers once hid an arrowhead, a door or other numbers, or crossed a border.
 CROWDED = [(8, 4, 30), (9, 2, 5), (10, 2, 30), (7, 3, 35), (5, 2, 2)]
 
-try_each(SAMPLES + CROWDED, check)
+# In these, a door once touched the lobby's name.
+CRAMPED = [(10, 4, 4), (10, 6, 7)]
+
+try_each(SAMPLES + CROWDED + CRAMPED, check)
