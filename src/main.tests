@@ -6,6 +6,9 @@ import server/scenarios {
 // This puzzle was solved by hand. If it changes, clubs can't print keys for the sheets they have.
 const seed_1: Str = embed "../test/expected/seed-1.txt"
 
+// What four large puzzles printed when each was saved as one page, with a line of dashes between.
+const large: Str = embed "../test/expected/large.txt"
+
 fn with_tool(scene: fn()) { scenarios.run(main, autostart: false, scene) }
 
 fn refusal(message: Str) -> CommandResult {
@@ -92,6 +95,23 @@ test "a large puzzle is saved as several pages, and each file is named" with sce
   })
 }
 
+test "large puzzles print what they always have, and take more pages" with scenarios {
+  with_tool(() => {
+    cases = [
+      ("--rooms 7 --pictures 2 --seed 1", "hotel-7-2-1-sheet-2.svg"),
+      ("--rooms 10 --pictures 2 --seed 146", "hotel-10-2-146-key-2.svg"),
+      ("--rooms 10 --pictures 2 --seed 6124", "hotel-10-2-6124-sheet-2.svg"),
+      ("--rooms 10 --pictures 6 --seed 342821 --answer", "hotel-10-6-342821-key-2.svg"),
+    ]
+
+    index = each(0..cases.size)
+    (options, page) = cases[index]
+    result = run_command("{options} --out club")
+    expect result.exit_code == 0 and result.stdout == large.split_text("----\n").get(index)
+    expect result.stderr.contains(page) and read_file("club/{page}") is not none
+  })
+}
+
 test "saving a puzzle again replaces its files" with scenarios {
   with_tool(() => {
     _ = run_command("--seed 1 --out whole")
@@ -127,6 +147,18 @@ test "a page that can't be saved is named, after those that were, and no more ar
       expect (read_file("club/{name}") is not none) == (index < blocked)
       expect saved.contains(name) == (index < blocked)
     }
+  })
+}
+
+test "no page of the sheet is saved if a folder is in the way of the key's second" with scenarios {
+  with_tool(() => {
+    _ = run_command("--seed 1 --out club/hotel-10-2-146-key-2.svg")
+    expect run_command("--rooms 10 --pictures 2 --seed 146 --out club") == CommandResult {
+      exit_code: 1,
+      stderr: "saved hotel-10-2-146-key.svg\nhotel: \"club/hotel-10-2-146-key-2.svg\": it's a folder\n",
+    }
+
+    expect read_file("club/hotel-10-2-146-sheet{each("", "-2", "-3")}.svg") is none
   })
 }
 

@@ -1,0 +1,215 @@
+Map the Endless Hotel
+
+The hotel seems to go on forever, but it has just 7 rooms, counting the lobby.
+Every room has one picture, a red door and a blue door. Rooms can have the same
+picture. Doors are one-way, and may lead to any room, even back into the same
+one. Each guest set out from the lobby, and noted every door and picture. Only
+one map fits their diaries. Draw it!
+
+Ada      sun -blue-> boat -blue-> sun -red-> boat
+Basil    sun -red-> boat -red-> sun -blue-> boat -red-> sun -blue-> boat
+Cleo     sun -red-> boat -blue-> sun -blue-> boat -blue-> sun -blue-> boat
+Dev      sun -blue-> boat -red-> sun -red-> sun -blue-> sun -blue-> boat
+Edith    sun -blue-> boat -red-> sun -blue-> sun -blue-> boat -red-> sun
+             -red-> sun -blue-> sun
+Femi     sun -red-> boat -blue-> sun -blue-> boat -red-> sun -red-> sun
+             -blue-> sun -red-> boat
+Greta    sun -red-> boat -blue-> sun -blue-> boat -red-> sun -red-> sun
+             -red-> boat -red-> sun -blue-> boat
+Hugo     sun -red-> boat -red-> sun -blue-> boat -blue-> sun -blue-> boat
+             -red-> sun -red-> sun -red-> boat -blue-> boat -red-> sun
+             -blue-> sun
+Ines     sun -red-> boat -red-> sun -red-> sun -red-> sun -red-> sun
+             -blue-> boat -blue-> sun -blue-> boat -red-> sun -red-> sun
+             -red-> boat -red-> sun -red-> boat
+
+Room   Picture  Red door to  Blue door to
+Lobby  _____    _____        _____
+101    _____    _____        _____
+102    _____    _____        _____
+103    _____    _____        _____
+104    _____    _____        _____
+105    _____    _____        _____
+106    _____    _____        _____
+
+To match the key, call the first new room in the diaries 101, and so on.
+
+hotel --rooms 7 --pictures 2 --seed 1
+----
+Map the Endless Hotel
+
+The hotel seems to go on forever, but it has just 10 rooms, counting the lobby.
+Every room has one picture, a red door and a blue door. Rooms can have the same
+picture. Doors are one-way, and may lead to any room, even back into the same
+one. Each guest set out from the lobby, and noted every door and picture. Only
+one map fits their diaries. Draw it!
+
+Ada      bell -blue-> tree -red-> bell -blue-> tree -blue-> tree -red-> bell
+              -blue-> bell -blue-> tree
+Basil    bell -blue-> tree -blue-> tree -red-> bell -red-> tree -red-> tree
+              -red-> bell -blue-> tree -red-> bell -red-> tree
+Cleo     bell -blue-> tree -blue-> tree -red-> bell -red-> tree -red-> tree
+              -red-> bell -red-> bell -blue-> bell -blue-> tree
+Dev      bell -blue-> tree -red-> bell -blue-> tree -blue-> tree -red-> bell
+              -red-> tree -red-> tree -blue-> bell -blue-> tree
+Edith    bell -blue-> tree -blue-> tree -blue-> tree -blue-> tree -blue-> tree
+              -blue-> tree -red-> bell -blue-> bell -red-> bell -red-> bell
+Femi     bell -red-> bell -blue-> tree -red-> bell -blue-> tree -blue-> tree
+              -red-> bell -red-> tree -red-> tree -blue-> bell -red-> bell
+              -red-> bell
+Greta    bell -blue-> tree -red-> bell -blue-> tree -blue-> tree -red-> bell
+              -red-> tree -blue-> tree -blue-> bell -blue-> bell -red-> tree
+              -blue-> tree
+Hugo     bell -red-> bell -blue-> tree -red-> bell -blue-> tree -blue-> tree
+              -red-> bell -red-> tree -red-> tree -red-> bell -red-> bell
+              -red-> tree -blue-> bell
+Ines     bell -blue-> tree -blue-> tree -blue-> tree -red-> bell -red-> bell
+              -blue-> tree -blue-> tree -red-> bell -red-> tree -blue-> tree
+              -red-> tree -red-> bell -red-> tree
+Jun      bell -red-> bell -red-> bell -red-> bell -red-> bell -blue-> tree
+              -blue-> tree -red-> bell -red-> tree -blue-> tree -blue-> bell
+              -red-> bell -red-> bell -red-> tree
+Kofi     bell -red-> bell -red-> bell -blue-> tree -red-> bell -blue-> tree
+              -blue-> tree -red-> bell -red-> tree -red-> tree -red-> bell
+              -red-> bell -red-> tree -red-> tree
+Lena     bell -blue-> tree -red-> bell -red-> bell -red-> bell -blue-> tree
+              -blue-> tree -red-> bell -red-> tree -red-> tree -red-> bell
+              -red-> bell -blue-> bell -red-> bell -red-> bell
+
+Room   Picture  Red door to  Blue door to
+Lobby  _____    _____        _____
+101    _____    _____        _____
+102    _____    _____        _____
+103    _____    _____        _____
+104    _____    _____        _____
+105    _____    _____        _____
+106    _____    _____        _____
+107    _____    _____        _____
+108    _____    _____        _____
+109    _____    _____        _____
+
+To match the key, call the first new room in the diaries 101, and so on.
+
+hotel --rooms 10 --pictures 2 --seed 146
+----
+Map the Endless Hotel
+
+The hotel seems to go on forever, but it has just 10 rooms, counting the lobby.
+Every room has one picture, a red door and a blue door. Rooms can have the same
+picture. Doors are one-way, and may lead to any room, even back into the same
+one. Each guest set out from the lobby, and noted every door and picture. Only
+one map fits their diaries. Draw it!
+
+Ada      tree -red-> moon -red-> moon -red-> tree -red-> moon -red-> moon
+              -red-> tree
+Basil    tree -red-> moon -red-> moon -blue-> tree -red-> moon -red-> moon
+              -red-> tree
+Cleo     tree -blue-> tree -blue-> tree -red-> moon -red-> moon -red-> tree
+              -blue-> tree -blue-> moon
+Dev      tree -red-> moon -red-> moon -blue-> tree -blue-> moon -red-> tree
+              -red-> moon -red-> tree
+Edith    tree -blue-> tree -blue-> tree -red-> moon -red-> moon -blue-> tree
+              -red-> moon -blue-> tree
+Femi     tree -red-> moon -blue-> tree -red-> moon -red-> moon -red-> tree
+              -blue-> tree -red-> moon -red-> moon
+Greta    tree -blue-> tree -blue-> tree -red-> moon -red-> moon -blue-> tree
+              -blue-> moon -red-> tree -blue-> moon -red-> tree
+Hugo     tree -red-> moon -blue-> tree -red-> moon -red-> moon -blue-> tree
+              -blue-> moon -red-> tree -blue-> moon -blue-> tree
+Ines     tree -red-> moon -blue-> tree -red-> moon -red-> moon -red-> tree
+              -red-> moon -blue-> moon -red-> moon -blue-> tree
+Jun      tree -blue-> tree -red-> moon -blue-> tree -red-> moon -red-> moon
+              -blue-> tree -blue-> moon -blue-> moon -blue-> tree
+Kofi     tree -red-> moon -blue-> tree -red-> moon -red-> moon -blue-> tree
+              -blue-> moon -blue-> moon -red-> moon -red-> tree
+Lena     tree -blue-> tree -red-> moon -blue-> tree -red-> moon -red-> moon
+              -blue-> tree -blue-> moon -red-> tree -red-> moon -blue-> moon
+Milo     tree -blue-> tree -red-> moon -blue-> tree -blue-> tree -red-> moon
+              -red-> moon -red-> tree -red-> moon -red-> moon -blue-> tree
+Nadia    tree -blue-> tree -blue-> tree -red-> moon -red-> moon -red-> tree
+              -red-> moon -blue-> moon -red-> moon -red-> moon -red-> tree
+Otto     tree -blue-> tree -red-> moon -blue-> tree -red-> moon -red-> moon
+              -red-> tree -red-> moon -blue-> moon -blue-> tree -red-> moon
+              -red-> tree
+Priya    tree -blue-> tree -blue-> tree -blue-> tree -red-> moon -blue-> tree
+              -red-> moon -red-> moon -red-> tree -red-> moon -blue-> moon
+              -blue-> tree -red-> moon -blue-> tree
+Guest 17 tree -red-> moon -blue-> tree -blue-> tree -blue-> tree -red-> moon
+              -red-> moon -red-> tree -red-> moon -blue-> moon -blue-> tree
+              -blue-> moon -red-> moon -red-> moon
+
+Room   Picture  Red door to  Blue door to
+Lobby  _____    _____        _____
+101    _____    _____        _____
+102    _____    _____        _____
+103    _____    _____        _____
+104    _____    _____        _____
+105    _____    _____        _____
+106    _____    _____        _____
+107    _____    _____        _____
+108    _____    _____        _____
+109    _____    _____        _____
+
+To match the key, call the first new room in the diaries 101, and so on.
+
+hotel --rooms 10 --pictures 2 --seed 6124
+----
+Map the Endless Hotel
+
+The hotel seems to go on forever, but it has just 10 rooms, counting the lobby.
+Every room has one picture, a red door and a blue door. Rooms can have the same
+picture. Doors are one-way, and may lead to any room, even back into the same
+one. Each guest set out from the lobby, and noted every door and picture. Only
+one map fits their diaries. Draw it!
+
+Ada      boat -blue-> sun -blue-> moon
+Basil    boat -red-> sun -red-> boat -red-> boat -red-> sun
+Cleo     boat -blue-> sun -red-> bell -blue-> fish -blue-> moon
+Dev      boat -blue-> sun -red-> bell -blue-> fish -red-> boat
+Edith    boat -red-> sun -blue-> moon -red-> fish -red-> fish -red-> fish
+Femi     boat -red-> sun -blue-> moon -red-> fish -blue-> moon -blue-> tree
+              -blue-> moon
+Greta    boat -blue-> sun -red-> bell -red-> moon -red-> fish -blue-> moon
+              -blue-> tree -red-> tree -blue-> moon
+Hugo     boat -blue-> sun -red-> bell -red-> moon -red-> fish -blue-> moon
+              -red-> fish -blue-> moon -blue-> tree -red-> tree -red-> fish
+              -red-> boat -blue-> moon
+
+Room   Picture  Red door to  Blue door to
+Lobby  _____    _____        _____
+101    _____    _____        _____
+102    _____    _____        _____
+103    _____    _____        _____
+104    _____    _____        _____
+105    _____    _____        _____
+106    _____    _____        _____
+107    _____    _____        _____
+108    _____    _____        _____
+109    _____    _____        _____
+
+To match the key, call the first new room in the diaries 101, and so on.
+
+hotel --rooms 10 --pictures 6 --seed 342821
+
+Answer
+
+Room   Picture  Red door to  Blue door to
+Lobby  boat     103          101
+101    sun      105          102
+102    moon     107          108
+103    sun      104          102
+104    boat     Lobby        102
+105    bell     102          106
+106    fish     104          102
+107    fish     107          102
+108    tree     109          102
+109    tree     106          102
+
+Ada      Lobby 101 102
+Basil    Lobby 103 104 Lobby 103
+Cleo     Lobby 101 105 106 102
+Dev      Lobby 101 105 106 104
+Edith    Lobby 103 102 107 107 107
+Femi     Lobby 103 102 107 102 108 102
+Greta    Lobby 101 105 102 107 102 108 109 102
+Hugo     Lobby 101 105 102 107 102 107 102 108 109 106 104 102
