@@ -26,11 +26,12 @@ that it can find, and then trims the diaries and last steps that aren't needed.
 | `--pictures N` | 2 to 6, and fewer than the rooms. Fewer is harder. The default is 3, or 2 for three rooms. |
 | `--seed N` | Which puzzle to make. The default is a random one. |
 | `--answer` | Print the map and each guest's route too. |
-| `-o`, `--out DIR` | Save `hotel-ROOMS-PICTURES-SEED-sheet.svg` and `…-key.svg` in this folder. |
+| `-o`, `--out DIR` | Save `hotel-ROOMS-PICTURES-SEED-sheet.svg` and `…-key.svg` in this folder. Later pages are `…-sheet-2.svg`, `…-key-2.svg` and so on. |
 
 The sheet has the diaries and a blank map. The key has the real map, and each diary traced over it.
-Each is one page of A4, so the key to a large hotel is easier to read on a screen. Both end with the
-command that makes the same puzzle again.
+Each takes as many pages of A4 as it needs, and every page ends with the command that makes the same
+puzzle again. Printed at full size, the sheet's picture frames are at least 9 mm wide. The key's are
+at least 4 mm, or 8 mm on the real map of seven rooms or more, and its room names are at least 6 points.
 
 Most puzzles take a few milliseconds. With ten rooms and two pictures, about one seed in 4,000 takes
 over a second, and the slowest of 60,000 took 12. Rarer ones may take much longer.
@@ -56,8 +57,12 @@ The claims are on `Puzzle` and `make` in src/puzzle.stet, and src/rules.stet def
 The compiler also holds `make` to its seed and options: it can't read a clock, a file or the
 system's random numbers.
 
-The proofs stop at the puzzle that `make` returns. They don't say that it returns one, and they
-don't cover how it's printed or drawn.
+The page breaks are proved too, by the claims on `fill` in src/paging.stet. Each diary, map or walk
+that it's given goes on just one page, in order. No page is blank or too full, and a page ends only
+when the next thing won't fit. Measuring what fits, and drawing each page, are only tested.
+
+The proofs don't say that `make` returns a puzzle, and they cover nothing else about how it's
+printed, drawn or saved.
 
 ## What's only tested
 
@@ -68,14 +73,19 @@ don't cover how it's printed or drawn.
   every size with stored digests. A change that touched only rarer puzzles could get past it.
 - **That the text shows the puzzle that was checked.** It's read back for generated diaries and
   routes, and for the answer at every size. No line is wider than 80 columns.
-- **That the sheet and the key show it too, and the sheet's map is blank.** test/solve.py reads 67
-  saved sheets, of every size, by their shapes and where they lie. It solves each with its own
-  solver, and compares the names, numbers, diaries and arrows with the key and the printed text. It
-  knows the pictures and doors by test/expected/icons.svg, which was checked by eye.
+- **That the sheet and the key show it too, and the sheet's map is blank.** test/solve.py reads 68
+  saved sheets, of every size, page by page, by their shapes and where they lie. It solves each with
+  its own solver, and compares the names, numbers, diaries and arrows with the key and the printed
+  text. It knows the pictures and doors by test/expected/icons.svg, which was checked by eye.
 - **That everything is a quarter of an inch from the paper's edge, and nothing covers a clue or a
   step number,** in test/layout.py. It estimates how wide words are, since that depends on the
   reader's fonts.
+- **That pages are large enough, and no paper is wasted.** test/layout.py measures the frames and
+  names on saved pages, and checks that the next thing wouldn't have fitted. A page is never shrunk
+  past a fixed scale, and the key's sizes are tested at that scale for every number of rooms. A diary
+  too long for a page would stop the program, but a guest takes at most 24 steps, and those fit.
 - That the pictures are shared out evenly, and the other rules for wiring in NOTES.md, on two
   puzzles of every size.
 - That arrows keep clear of other rooms, doors and arrowheads, however many lead to one room.
-- The handling of options and files.
+- The handling of options and files, including the order that pages are saved in, and what happens
+  when one can't be.
