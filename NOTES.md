@@ -11,13 +11,39 @@ None.
 4. Every door is used in at least one diary.
 5. Without any one diary, or its last step, another map would fit.
 6. Taken together, the sheet's pages show every diary once, whole and in order, and none of the
-   answer. The key's pages trace those same diaries.
+   answer or the solution. The key's pages trace those same diaries.
 7. The same seed and options give the same puzzle and printed text, so I can print its key later.
 8. At every size and seed, no page is drawn smaller than this, as printed on A4:
    - On the sheet, picture frames are 9 mm wide. The writing and the lines to write on keep their
      proportion to the frames.
    - In the key, room names are 6 points, and picture frames are 4 mm wide. From seven rooms up, the
      real map's frames are 8 mm wide.
+   - On the solution's pages, every word is 9 points, including the command.
+9. A solution draws every door once, as the key has it. Every reason that it gives is true, and
+   follows from the puzzle and the earlier moves alone.
+10. A puzzle made with `--level` has that level, and the command on its pages makes it again.
+
+## How we solve
+Start with only the lobby drawn. Follow each diary along the drawn doors. Its guest *waits* at the
+first undrawn one. That door's *choices* are each drawn room with the picture seen next, and a new
+room. Once drawn, a choice *clashes* for the first of these reasons that holds:
+1. `too many rooms`: the drawn rooms, plus one for each of the diaries' pictures not yet drawn,
+   outnumber the hotel's.
+2. `Ada#3 sees the wrong picture`, meaning Ada's third step. It names the first such guest's first
+   such step.
+3. `Ada#3 and Cleo#1 disagree`: two guests wait at the same door, go on by the same doors, and see
+   different pictures. It names the first such guest and their first such partner, where they first
+   differ.
+
+Each move draws one door. It's of the first possible kind, for the first waiting guest whose door
+allows it:
+- `forced`: just one choice doesn't clash.
+- `what-if`: just one choice neither clashes nor has a *dead end*. To look for a dead end, draw the
+  choice and make forced moves, stopping as soon as some waiting guest's choices all clash.
+  `dead end at Cleo#1 after Basil#4, Basil#5` names the first such guest's step, and any moves made.
+- `given`: the door is copied from the answer, as a hint.
+
+A puzzle is `hard` if any move is given, else `medium` if any is a what-if, else `easy`.
 
 ## Other rules
 - Every room of the secret hotel can be reached from every other. A room's two doors lead to
@@ -26,6 +52,12 @@ None.
 - Trimming doesn't look for the fewest clues possible. Detours in the middle of a diary stay, since
   they're what makes the hotel seem endless.
 - A slow seed is never given up on.
+- `--level` tries the given or random seed itself, and then counts up. After 4294967295 comes 0. It
+  never gives up. File names and the command have the seed that it found, and the command ends with
+  the level. Without `--level`, the command has no level, even with `--solution`.
+- The solution is printed last, after any answer. Its rooms have the key's names, so new ones can
+  turn up out of order. Under a forced or what-if move, each other choice gets its reason: the lobby,
+  then rooms by number, then new. Lines over 80 columns wrap at spaces, indented by four.
 - The seed is on the sheet as well as the key, so that the two can be matched.
 - Diaries are listed shortest first. The rooms are Lobby, 101, 102 and so on, in the order that the
   diaries first enter them, and stand in the same places on the sheet and the key.
@@ -35,17 +67,22 @@ None.
 - In the key, a room that four or more doors lead to has smaller doors and arrowheads. The corners
   of neighboring ones can touch, but never hide a door's letter.
 - Guests after the sixteenth are called Guest 17, and so on.
+- The saved sheet says that the lines under the pictures are for room numbers. The printed text has
+  no such lines, and doesn't.
 - The sheet has the instructions, the diaries in order, and then the blank map with its tip. The key
-  has the real map, and then the walks in order. No diary, map or walk is split between pages.
+  has the real map, and then the walks in order. The solution's pages have the printed solution's
+  lines, with each move's own in bold. No diary, map, walk or move is split between pages.
 - A new page starts only when the next thing won't fit on this one, even if the page is shrunk a
   little. So one page can be drawn up to a tenth smaller than the next. The sheet and the key of
   `--seed 1` are one page each.
 - The key's walks stand two to a row. From seven rooms up, the real map is as wide as the page. From
   six rooms up, the names on the key's small maps are larger in proportion to their rooms. A diary
   of over 12 steps is drawn a little smaller there, so that four walks can usually share a page.
-- Every page has the title, says whether it's the puzzle or the key, and ends with the command. Where
-  there are several, each says "Page 2 of 3" at the top. The sheet and the key are counted separately.
+- Every page has the title, says whether it's the puzzle, the key or the solution, and ends with the
+  command. Where there are several, each says "Page 2 of 3" at the top. The three are counted
+  separately.
 - `--out` makes its folder, and replaces files of the same name. It saves all of the key's pages,
-  then the sheet's, and only then prints the puzzle. Standard error names every file that was saved.
+  then the solution's if `--solution` is given, then the sheet's, and only then prints the puzzle.
+  Standard error names every file that was saved.
 - If a page can't be saved, it's named on standard error, no more are saved, no puzzle is printed,
   and the exit code is 1. The pages that were saved before it stay, and are named too.
