@@ -15,6 +15,7 @@ const name_width = 76.0
 const steps_per_line = 9
 const letters_per_line = 96.0
 const gap = 12.0
+const write_in_tip: Text = "The lines under the pictures are for room numbers."
 
 // At this scale, a picture frame prints 9 mm wide, which is enough to draw in.
 const least_scale = 0.91
@@ -40,7 +41,8 @@ fn stacked(blocks: [Block]) -> Block {
 fn instructions_block(room_count: Size) -> Block {
   var parts = List<Html>(), y = 0.0
   instructions = wording.instructions(room_count)
-  for line in wrapping.at_spaces(instructions, letters_per_line, word => F64(word.size)) {
+  lines = wrapping.at_spaces(instructions, letters_per_line, word => F64(word.size))
+  for line in lines + [write_in_tip] {
     y += 21.0
     parts.push(at(vec2(width / 2.0, y), label(line, 15.0)))
   }

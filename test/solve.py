@@ -218,7 +218,7 @@ def play(rooms, pictures, seed):
     assert len({name for name, _ in guests}) == len(guests)
     _, instructions, _, _, tip, *_ = (" ".join(block.split()) for block in text.split("\n\n"))
     assert f" just {rooms} rooms" in instructions
-    assert words == f"{instructions} {tip}", words
+    assert words == f"{instructions} The lines under the pictures are for room numbers. {tip}", words
 
     # It has one solution, which uses every room and every door.
     diaries = [diary for _, diary in guests]
