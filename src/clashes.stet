@@ -3,9 +3,13 @@ import ./hotel { Diary, Hotel }
 import ./rules { fits_all, is_true, room_after }
 import ./sketch { Sketch }
 
-// Whether two guests wait at the same undrawn door, and go on to disagree about what's beyond it.
-pub fn has_clash(sketch: Sketch, diaries: [Diary]) -> Bool {
-  claim if result {
+// A step of a guest's diary. Ada's third is guest 0, number 3.
+pub data GuestStep { guest: Size, number: Size }
+
+// Finds two guests who wait at the same undrawn door, and go on to disagree about what's beyond it.
+// Returns the steps where the first such guest and their first such partner differ.
+pub fn first_disagreement(sketch: Sketch, diaries: [Diary]) -> (GuestStep, GuestStep)? {
+  claim if result is not none {
     every hotel: Hotel {
       every names: List<Size> {
         if sketch.shows(hotel, names) { not fits_all(hotel, diaries) }
@@ -16,21 +20,24 @@ pub fn has_clash(sketch: Sketch, diaries: [Diary]) -> Bool {
   trails = diaries.map(diary => sketch.follow(diary))
   for one in 0..diaries.size {
     :stops(exit, steps_left) = trails[one] else continue
-    for other in 0..one {
+    for other in one + 1..diaries.size {
       :stops(other_exit, other_left) = trails[other] else continue
-      if other_exit == exit and disagree(diaries[one], steps_left, diaries[other], other_left) {
-        return true
-      }
+      if other_exit != exit { continue }
+      (number, other_number) =
+        disagreement(diaries[one], steps_left, diaries[other], other_left) else continue
+
+      return (GuestStep { guest: one, number }, GuestStep { guest: other, number: other_number })
     }
   }
 
-  false
+  none
 }
 
-// Whether, with this many steps left each, two guests take the same doors to different pictures.
-fn disagree(one: Diary, one_left: Size, other: Diary, other_left: Size) -> Bool {
+// With this many steps left each, two guests may take the same doors to different pictures. Returns
+// the numbers of the steps where they first do.
+fn disagreement(one: Diary, one_left: Size, other: Diary, other_left: Size) -> (Size, Size)? {
   require one_left <= one.steps.size, other_left <= other.steps.size
-  claim if result {
+  claim if result is not none {
     every hotel: Hotel {
       if are_together(hotel, one, one_left, other, other_left) {
         not (is_true(one, hotel) and is_true(other, hotel))
@@ -45,13 +52,13 @@ fn disagree(one: Diary, one_left: Size, other: Diary, other_left: Size) -> Bool 
       }
     }
 
-    step = one.steps[one.steps.size - one_left + ahead]
-    other_step = other.steps[other.steps.size - other_left + ahead]
-    if step.door != other_step.door { return false }
-    if step.picture != other_step.picture { return true }
+    at = one.steps.size - one_left + ahead
+    other_at = other.steps.size - other_left + ahead
+    if one.steps[at].door != other.steps[other_at].door { return none }
+    if one.steps[at].picture != other.steps[other_at].picture { return (at + 1, other_at + 1) }
   }
 
-  false
+  none
 }
 
 // With this many steps left each, the two guests are in the same room.

@@ -1,5 +1,5 @@
 // The search for a rival: a map that a puzzler could hand in in place of the answer.
-import ./clashes { has_clash }
+import ./clashes { first_disagreement }
 import ./hotel { Diary, Door, Hotel, Picture, lobby }
 import ./rules { are_names, fits_all, is_renaming, is_rival, is_same_map, same_map_is_transitive }
 import ./sketch { Exit, Sketch }
@@ -57,7 +57,7 @@ fn rival_from(sketch: Sketch, answer: Hotel, diaries: [Diary]) -> Hotel? {
       none
     }
     :draw(exit) => {
-      if has_clash(sketch, diaries) { return none }
+      if first_disagreement(sketch, diaries) is not none { return none }
       rival_behind(exit, sketch, answer, diaries)
     }
   }
@@ -146,7 +146,7 @@ fn next_move(sketch: Sketch, diaries: [Diary]) -> Move {
 
     match sketch.follow(diary) {
       :fits => {}
-      :contradicts => return :give_up
+      :contradicts(_) => return :give_up
       :stops(exit, steps_left) => {
         (guests, steps) = waiting[exit.room][Int(exit.door)]
         held_up = (guests + 1, steps + steps_left)

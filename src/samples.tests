@@ -1,4 +1,5 @@
 // Hotels and walks that several test files use.
+import ./clashes { GuestStep }
 import ./hotel { Diary, Door, Hotel, Picture, Room }
 import ./puzzle { Puzzle, Recipe, make }
 import ./wiring { Scale }
@@ -24,6 +25,8 @@ pub fn doors(walk: Str) -> List<Door> {
 pub fn diaries_of(hotel: Hotel, walks: [Str]) -> List<Diary> {
   walks.map(walk => hotel.diary(doors(walk)))
 }
+
+pub fn step(guest: Size, number: Size) -> GuestStep { GuestStep { guest, number } }
 
 // Every set of diaries that has one diary or one last step fewer.
 pub fn thinner(diaries: [Diary]) -> List<List<Diary>> {

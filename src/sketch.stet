@@ -14,7 +14,7 @@ pub data Sketch { rooms: List<SketchedRoom> }
 pub data Exit { room: Size, door: Door }
 
 // How a diary ends when it's followed over a sketch.
-pub type Trail = fits | contradicts | stops(exit: Exit, steps_left: Size)
+pub type Trail = fits | contradicts(steps_taken: Size) | stops(exit: Exit, steps_left: Size)
 
 // All that's drawn is true of the hotel, where the sketch's room r is called `names[r]`.
 pub spec fn Sketch.shows(self, hotel: Hotel, names: [Size]) -> Bool {
@@ -89,7 +89,7 @@ pub fn Sketch.with_new_room(self, exit: Exit, picture: Picture) -> Sketch {
 
 pub fn Sketch.follow(self, diary: Diary) -> Trail {
   // No way of finishing the sketch can mend a contradiction.
-  claim if result is :contradicts {
+  claim if result is :contradicts(_) {
     every hotel: Hotel {
       every names: List<Size> {
         if @shows(hotel, names) { not is_true(diary, hotel) }
@@ -117,7 +117,7 @@ pub fn Sketch.follow(self, diary: Diary) -> Trail {
     }
   }
 
-  if @rooms[lobby].picture != diary.lobby_picture { return :contradicts }
+  if @rooms[lobby].picture != diary.lobby_picture { return :contradicts(0) }
   var here = lobby
   for at, step in diary.steps {
     // On any map that the sketch shows, the guest is in this room, and has seen the right pictures.
@@ -135,7 +135,7 @@ pub fn Sketch.follow(self, diary: Diary) -> Trail {
     next = @rooms[here].behind(step.door)
       else return :stops(Exit { room: here, door: step.door }, diary.steps.size - at)
 
-    if @rooms[next].picture != step.picture { return :contradicts }
+    if @rooms[next].picture != step.picture { return :contradicts(at + 1) }
     here = next
   }
 

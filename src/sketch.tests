@@ -11,8 +11,8 @@ test "a diary stops at the first door that isn't drawn" {
 
 test "a diary contradicts a sketch with another picture" {
   diary = ring().diary(doors("rr"))
-  expect Sketch.of_lobby(:moon).follow(diary) == :contradicts
-  expect Sketch.of_lobby(:sun).with_door(lobby_red, 0).follow(diary) == :contradicts
+  expect Sketch.of_lobby(:moon).follow(diary) == :contradicts(0)
+  expect Sketch.of_lobby(:sun).with_door(lobby_red, 0).follow(diary) == :contradicts(2)
 }
 
 test "a sketch is finished when every door is drawn" {
