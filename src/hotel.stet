@@ -28,6 +28,10 @@ pub fn Room.behind(self, door: Door) -> Size {
 
 pub fn Diary.doors(self) -> List<Door> { @steps.map(step => step.door) }
 
+pub fn Diary.mentions(self, picture: Picture) -> Bool {
+  @lobby_picture == picture or @steps.any(step => step.picture == picture)
+}
+
 // Returns the rooms that a guest is in on a walk: the lobby, and then one for each door.
 pub fn Hotel.route(self, doors: [Door]) -> List<Size> {
   var route: List<Size> = [lobby], here = lobby

@@ -1,0 +1,66 @@
+// Where an undrawn door could lead, and the reasons that it can't.
+import ./clashes { GuestStep, first_disagreement }
+import ./hotel { Diary, Picture }
+import ./puzzle { Clues }
+import ./sketch { Exit, Sketch }
+
+// A guest who's held up at an undrawn door, and the picture that they see behind it.
+pub data Wait { step: GuestStep, exit: Exit, picture: Picture }
+
+pub type Choice = drawn(room: Size) | new
+
+pub type Clash = too_many_rooms | wrong_picture(GuestStep) | disagreement(GuestStep, GuestStep)
+
+// Returns the guests who wait, in order.
+pub fn waits(sketch: Sketch, diaries: [Diary]) -> List<Wait> {
+  var waiting = List<Wait>()
+  for guest, diary in diaries {
+    :stops(exit, steps_left) = sketch.follow(diary) else continue
+    taken = diary.steps.size - steps_left
+    step = GuestStep { guest, number: taken + 1 }
+    waiting.push(Wait { step, exit, picture: diary.steps[taken].picture })
+  }
+
+  waiting
+}
+
+pub fn Wait.choices(self, sketch: Sketch) -> List<Choice> {
+  var choices = List<Choice>()
+  for at, room in sketch.rooms {
+    if room.picture == @picture { choices.push(:drawn(at)) }
+  }
+
+  choices.push(:new)
+  choices
+}
+
+pub fn Wait.draw(self, choice: Choice, sketch: Sketch) -> Sketch {
+  match choice {
+    :drawn(room) => sketch.with_door(@exit, room)
+    :new => sketch.with_new_room(@exit, @picture)
+  }
+}
+
+// Returns the first reason that the sketch can't be right, of those that can be seen at a glance.
+pub fn find_clash(sketch: Sketch, clues: Clues) -> Clash? {
+  if sketch.rooms.size + undrawn_pictures(sketch, clues.diaries).size > clues.room_count {
+    return :too_many_rooms
+  }
+
+  for guest, diary in clues.diaries {
+    if sketch.follow(diary) is :contradicts(number) {
+      return :wrong_picture(GuestStep { guest, number })
+    }
+  }
+
+  (one, other) = try first_disagreement(sketch, clues.diaries)
+  :disagreement(one, other)
+}
+
+// Each of these needs a room of its own.
+fn undrawn_pictures(sketch: Sketch, diaries: [Diary]) -> List<Picture> {
+  Picture.all.filter(picture => {
+    not sketch.rooms.any(room => room.picture == picture)
+      and diaries.any(diary => diary.mentions(picture))
+  })
+}
