@@ -1,0 +1,75 @@
+// Solves a puzzle a door at a time, as the club does, and says how hard that was.
+import ./choices { Choice, Wait, waits }
+import ./clashes { GuestStep }
+import ./deduction { Deduction, Rejection, forced, what_if }
+import ./hotel { Hotel, lobby }
+import ./puzzle { Puzzle }
+import ./sketch { Exit, Sketch }
+
+pub type Level = easy | medium | hard
+pub type Kind = forced | what_if | given
+
+// Draws one door. The rooms here, including those in `rejections`, are numbered as in the answer.
+pub data Move {
+  step: GuestStep,
+  exit: Exit,
+  to: Size,
+  is_new: Bool,
+  kind: Kind,
+  rejections: List<Rejection>,
+}
+
+pub fn solve(made: Puzzle) -> List<Move> {
+  clues = made.clues()
+  var sketch = Sketch.of_lobby(made.answer.rooms[lobby].picture), moves = List<Move>()
+
+  // The sketch numbers its rooms as they're drawn. These are the answer's numbers for them.
+  var names: List<Size> = [lobby]
+  while waits(sketch, clues.diaries).first() is some(first) {
+    (kind, found) = if forced(sketch, clues) is some(found) {
+      (Kind.forced, found)
+    } else if what_if(sketch, clues) is some(found) {
+      (Kind.what_if, found)
+    } else {
+      (Kind.given, hint(first, made.answer, names))
+    }
+
+    move = as_in_answer(kind, found, made.answer, names)
+    sketch = found.wait.draw(found.choice, sketch)
+    if move.is_new { names.push(move.to) }
+    moves.push(move)
+  }
+
+  moves
+}
+
+fn hint(wait: Wait, answer: Hotel, names: [Size]) -> Deduction {
+  to = answer.rooms[names[wait.exit.room]].behind(wait.exit.door)
+  choice: Choice = if names.find(to) is some(room) { :drawn(room) } else { :new }
+  Deduction { wait, choice, rejections: [] }
+}
+
+fn as_in_answer(kind: Kind, found: Deduction, answer: Hotel, names: [Size]) -> Move {
+  exit = Exit { room: names[found.wait.exit.room], door: found.wait.exit.door }
+  rejections = found.rejections.map(rejection => match rejection.choice {
+    :drawn(room) => Rejection { ..rejection, choice: :drawn(names[room]) }
+    :new => rejection
+  })
+
+  Move {
+    step: found.wait.step,
+    exit,
+    to: answer.rooms[exit.room].behind(exit.door),
+    is_new: found.choice is :new,
+    kind,
+    rejections: rejections.sorted_by(rejection => match rejection.choice {
+      :drawn(room) => room
+      :new => answer.rooms.size
+    }),
+  }
+}
+
+pub fn level_of(moves: [Move]) -> Level {
+  if moves.any(move => move.kind == :given) { return :hard }
+  if moves.any(move => move.kind == :what_if) { :medium } else { :easy }
+}
