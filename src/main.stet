@@ -6,6 +6,7 @@ import ./key
 import ./plain_text
 import ./puzzle { Puzzle, Recipe }
 import ./sheet
+import ./solution
 import ./wiring { PictureCount, RoomCount, Scale }
 import ./wording
 
@@ -16,6 +17,7 @@ data Options {
   pictures: PictureCount?,
   seed: u32?,      // which puzzle to make: a random one by default
   answer: Bool,    // print the answer too
+  solution: Bool,  // show how to solve it, a door at a time
   out: cli.File?,  // save the sheet and its key in this folder, as SVG
 } where (pictures else 0) < rooms, "there have to be fewer pictures than rooms"
 
@@ -74,6 +76,7 @@ fn main() -> u8 {
 
   var text = plain_text.sheet(made.clues(), recipe)
   if options.answer { text += "\n" + plain_text.key(made) }
+  if options.solution { text += "\n" + plain_text.solution(solution.solve(made)) }
   io.with_stdout(add => add(text)) catch e { return io.report(1, "hotel: output was lost: {e}") }
 
   0

@@ -9,6 +9,10 @@ const seed_1: Str = embed "../test/expected/seed-1.txt"
 // What four large puzzles printed when each was saved as one page, with a line of dashes between.
 const large: Str = embed "../test/expected/large.txt"
 
+// The owner wrote out these solutions. The second has hints, and a guest with a number for a name.
+const seed_1_solution: Str = embed "../test/expected/seed-1-solution.txt"
+const seed_6124_solution: Str = embed "../test/expected/seed-6124-solution.txt"
+
 fn with_tool(scene: fn()) { scenarios.run(main, autostart: false, scene) }
 
 fn refusal(message: Str) -> CommandResult {
@@ -33,6 +37,23 @@ test "the default number of pictures stays as it is" with scenarios {
 test "the answer is printed only if it's asked for" with scenarios {
   with_tool(() => {
     expect run_command("--seed 1") == CommandResult { stdout: seed_1.cut_text("\nAnswer").0 }
+  })
+}
+
+test "the solution is printed last, after any answer" with scenarios {
+  with_tool(() => {
+    puzzle = seed_1.cut_text("\nAnswer").0
+    expect run_command("--seed 1 --solution")
+      == CommandResult { stdout: "{puzzle}\n{seed_1_solution}" }
+    expect run_command("--seed 1 --solution --answer").stdout == "{seed_1}\n{seed_1_solution}"
+  })
+}
+
+test "a hard puzzle's solution has hints" with scenarios {
+  with_tool(() => {
+    puzzle = large.split_text("----\n").get(2) else panic("the puzzle is missing")
+    result = run_command("--rooms 10 --pictures 2 --seed 6124 --solution --out club")
+    expect result.exit_code == 0 and result.stdout == "{puzzle}\n{seed_6124_solution}"
   })
 }
 

@@ -1,8 +1,10 @@
-// The puzzle and its answer, as text for a terminal or an e-mail.
+// The puzzle, its answer and its solution, as text for a terminal or an e-mail.
 import unicode
 import unicode/wrapping
+import ./explanation
 import ./hotel { Diary, Hotel }
 import ./puzzle { Clues, Puzzle, Recipe }
+import ./solution { Move }
 import ./wording { guest_name, room_name }
 
 const page_width = 80
@@ -27,6 +29,11 @@ pub fn key(puzzle: Puzzle) -> Text {
   var text = "Answer\n\n{map_table(rows)}\n"
   for at, diary in puzzle.diaries { text += route_lines(guest_name(at), answer, diary) }
   text
+}
+
+pub fn solution(moves: [Move]) -> Text {
+  lines = moves.flat_map(move => [explanation.move_line(move)] + explanation.reason_lines(move))
+  "{explanation.heading(moves)}\n\n{explanation.legend.join("\n")}\n\n{lines.join("\n")}\n"
 }
 
 // `indent` is the column that the words start in, and that each later line is indented to.

@@ -59,7 +59,7 @@ pub fn Sketch.with_door(self, exit: Exit, to: Size) -> Sketch {
     }
   }
 
-  var rooms = @rooms
+  var rooms = copy @rooms
   match exit.door {
     :red => rooms[exit.room].red = to
     :blue => rooms[exit.room].blue = to
@@ -84,7 +84,7 @@ pub fn Sketch.with_new_room(self, exit: Exit, picture: Picture) -> Sketch {
     }
   }
 
-  Sketch { rooms: @rooms + [SketchedRoom { picture }] }.with_door(exit, @rooms.size)
+  Sketch { rooms: copy @rooms + [SketchedRoom { picture }] }.with_door(exit, @rooms.size)
 }
 
 pub fn Sketch.follow(self, diary: Diary) -> Trail {
