@@ -3,8 +3,9 @@ import cli
 import io
 import system
 import ./key
+import ./levels
 import ./plain_text
-import ./puzzle { Puzzle, Recipe }
+import ./puzzle { Level, Puzzle, Recipe }
 import ./sheet
 import ./solution
 import ./wiring { PictureCount, RoomCount, Scale }
@@ -16,12 +17,13 @@ data Options {
   // how many pictures: 3 by default, or 2 for 3 rooms
   pictures: PictureCount?,
   seed: u32?,      // which puzzle to make: a random one by default
+  level: Level?,   // count up from the seed until a puzzle has this level
   answer: Bool,    // print the answer too
   solution: Bool,  // show how to solve it, a door at a time
   out: cli.File?,  // save the sheet and its key in this folder, as SVG
 } where (pictures else 0) < rooms, "there have to be fewer pictures than rooms"
 
-Options is cli.Cli { out as "-o --out DIR" }
+Options is cli.Cli { level as "--level", out as "-o --out DIR" }
 
 // A seed that's chosen at random is short enough to read out.
 const random_seeds = 1_000_000
@@ -30,6 +32,7 @@ fn Options.recipe(self) -> Recipe {
   Recipe {
     scale: Scale { rooms: @rooms, pictures: @pictures else min(3, @rooms - 1) },
     seed: @seed else u32(Random.below(random_seeds)),
+    level: @level,
   }
 }
 
@@ -68,8 +71,7 @@ fn save_pages(pages: [Text], folder: Path, stem: Str, edit saved: List<Text>) {
 
 fn main() -> u8 {
   options = cli.read<Options>("hotel") catch e { return cli.report(e) }
-  recipe = options.recipe()
-  made = puzzle.make(recipe)
+  (recipe, made) = levels.search(options.recipe())
   if options.out is some(folder) {
     save(made, recipe, folder.path()) catch e { return io.report(1, "hotel: {e}") }
   }

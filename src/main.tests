@@ -13,6 +13,9 @@ const large: Str = embed "../test/expected/large.txt"
 const seed_1_solution: Str = embed "../test/expected/seed-1-solution.txt"
 const seed_6124_solution: Str = embed "../test/expected/seed-6124-solution.txt"
 
+// What the owner expects of four commands that have --level, with a line of dashes between.
+const by_level: Str = embed "../test/expected/levels.txt"
+
 fn with_tool(scene: fn()) { scenarios.run(main, autostart: false, scene) }
 
 fn refusal(message: Str) -> CommandResult {
@@ -57,9 +60,45 @@ test "a hard puzzle's solution has hints" with scenarios {
   })
 }
 
+test "--level counts up from the seed, and after the largest comes 0" with scenarios {
+  with_tool(() => {
+    cases = [
+      "--seed 1 --level easy --answer --solution --out club",
+      "--seed 4294967295 --level hard",
+      "--rooms 10 --pictures 3 --seed 3 --level medium --solution --out club",
+      "--rooms 10 --pictures 2 --seed 240 --level easy",
+    ]
+
+    index = each(0..cases.size)
+    result = run_command(cases[index])
+    expect result.exit_code == 0 and result.stdout == by_level.split_text("----\n").get(index)
+  })
+}
+
+test "with --level, files have the seed that was found, and differ only in the command"
+    with scenarios {
+  with_tool(() => {
+    _ = run_command("--seed 2 --out plain")
+    expect run_command("--seed 1 --level easy --out club").stderr
+      == "saved hotel-5-3-2-sheet.svg, hotel-5-3-2-key.svg and hotel-5-3-2-key-2.svg\n"
+
+    name = "hotel-5-3-2-{each("sheet", "key", "key-2")}.svg"
+    plain = read_file("plain/{name}") else panic("the page wasn't saved")
+    expect plain.contains("--seed 2<")
+    expect read_file("club/{name}") == plain.replace("--seed 2<", "--seed 2 --level easy<")
+  })
+}
+
+test "any other level is refused" with scenarios {
+  with_tool(() => {
+    expect run_command("--level {each("tricky", "Easy", "1")}")
+      == refusal("--level has to be one of easy, medium, hard")
+  })
+}
+
 test "the last line makes a random puzzle again" with scenarios {
   with_tool(() => {
-    first = run_command(each("", "--rooms 3", "--rooms 7 --pictures 6"))
+    first = run_command(each("", "--rooms 3", "--rooms 7 --pictures 6", "--level hard"))
     imprint = first.stdout.lines().last() else panic("nothing was printed")
     expect first.exit_code == 0 and run_command(imprint.trim_prefix("hotel ")) == first
   })

@@ -11,8 +11,11 @@ import ./rules {
 }
 import ./wiring { Scale, wire }
 
-// All that it takes to make the same puzzle again.
-pub data Recipe { scale: Scale, seed: u32 }
+pub type Level = easy | medium | hard
+
+// All that it takes to make the same puzzle again. A level only says how the seed is chosen, which
+// `levels.search` does, so `make` ignores it.
+pub data Recipe { scale: Scale, seed: u32, level: Level? = none }
 
 pub type Puzzle { pub readonly answer: Hotel, pub readonly diaries: List<Diary> }
   // The diaries are true of the answer, and use each of its doors.

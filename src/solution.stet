@@ -3,10 +3,9 @@ import ./choices { Choice, Wait, waits }
 import ./clashes { GuestStep }
 import ./deduction { Deduction, Rejection, forced, what_if }
 import ./hotel { Hotel, lobby }
-import ./puzzle { Puzzle }
+import ./puzzle { Level, Puzzle }
 import ./sketch { Exit, Sketch }
 
-pub type Level = easy | medium | hard
 pub type Kind = forced | what_if | given
 
 // Draws one door. The rooms here, including those in `rejections`, are numbered as in the answer.
