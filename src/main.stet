@@ -7,7 +7,8 @@ import ./levels
 import ./plain_text
 import ./puzzle { Level, Puzzle, Recipe }
 import ./sheet
-import ./solution
+import ./solution { Move, solve }
+import ./solution_pages
 import ./wiring { PictureCount, RoomCount, Scale }
 import ./wording
 
@@ -20,7 +21,7 @@ data Options {
   level: Level?,   // count up from the seed until a puzzle has this level
   answer: Bool,    // print the answer too
   solution: Bool,  // show how to solve it, a door at a time
-  out: cli.File?,  // save the sheet and its key in this folder, as SVG
+  out: cli.File?,  // save the sheet, its key and any solution in this folder, as SVG
 } where (pictures else 0) < rooms, "there have to be fewer pictures than rooms"
 
 Options is cli.Cli { level as "--level", out as "-o --out DIR" }
@@ -37,21 +38,25 @@ fn Options.recipe(self) -> Recipe {
 }
 
 // The files are named for the recipe, so a folder can hold many puzzles.
-fn save(made: Puzzle, recipe: Recipe, folder: Path) {
+fn save(made: Puzzle, solution: List<Move>?, recipe: Recipe, folder: Path) {
   name = "hotel-{recipe.scale.rooms}-{recipe.scale.pictures}-{recipe.seed}"
   io.make_folders(folder)
-  var keys = List<Text>(), sheets = List<Text>()
+  var keys = List<Text>(), solutions = List<Text>(), sheets = List<Text>()
 
-  // The key comes first, so that a failure can't leave a sheet that nobody can mark.
+  // The sheet comes last, so that a failure can't leave one that nobody can mark.
   {
     save_pages(key.svgs(made, recipe), folder, "{name}-key", edit keys)
+    if solution is some(moves) {
+      save_pages(solution_pages.svgs(moves, recipe), folder, "{name}-solution", edit solutions)
+    }
+
     save_pages(sheet.svgs(made.clues(), recipe), folder, "{name}-sheet", edit sheets)
   } catch e {
-    log_saved(sheets + keys)
+    log_saved(sheets + keys + solutions)
     fail e
   }
 
-  log_saved(sheets + keys)
+  log_saved(sheets + keys + solutions)
 }
 
 fn log_saved(names: [Text]) {
@@ -72,13 +77,14 @@ fn save_pages(pages: [Text], folder: Path, stem: Str, edit saved: List<Text>) {
 fn main() -> u8 {
   options = cli.read<Options>("hotel") catch e { return cli.report(e) }
   (recipe, made) = levels.search(options.recipe())
+  solution: List<Move>? = if options.solution { solve(made) } else { none }
   if options.out is some(folder) {
-    save(made, recipe, folder.path()) catch e { return io.report(1, "hotel: {e}") }
+    save(made, solution, recipe, folder.path()) catch e { return io.report(1, "hotel: {e}") }
   }
 
   var text = plain_text.sheet(made.clues(), recipe)
   if options.answer { text += "\n" + plain_text.key(made) }
-  if options.solution { text += "\n" + plain_text.solution(solution.solve(made)) }
+  if solution is some(moves) { text += "\n" + plain_text.solution(moves) }
   io.with_stdout(add => add(text)) catch e { return io.report(1, "hotel: output was lost: {e}") }
 
   0

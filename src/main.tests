@@ -222,6 +222,51 @@ test "no page of the sheet is saved if a folder is in the way of the key's secon
   })
 }
 
+test "the solution is saved after the key and before the sheet" with scenarios {
+  with_tool(() => {
+    in_order: List<Text> =
+      ["key-4", "solution", "solution-2", "sheet"].map(page => "hotel-10-2-146-{page}.svg")
+    blocked = each(0..in_order.size)
+    _ = run_command("--seed 1 --out club/{in_order[blocked]}")
+    result = run_command("--rooms 10 --pictures 2 --seed 146 --solution --out club")
+    expect result.exit_code == 1 and result.stdout == ""
+
+    (saved, some(failure)) = result.stderr.cut_text("hotel: ") else panic("nothing was reported")
+    expect failure.contains(in_order[blocked])
+    for index, name in in_order {
+      expect (read_file("club/{name}") is not none) == (index < blocked)
+      expect saved.contains(name) == (index < blocked)
+    }
+  })
+}
+
+test "the key is saved, and no sheet is, if a folder is in the way of the solution" with scenarios {
+  with_tool(() => {
+    _ = run_command("--seed 1 --out club/hotel-5-3-2-solution.svg")
+    expect run_command("--seed 1 --level easy --solution --out club") == CommandResult {
+      exit_code: 1,
+      stderr: "saved hotel-5-3-2-key.svg and hotel-5-3-2-key-2.svg\n"
+        + "hotel: \"club/hotel-5-3-2-solution.svg\": it's a folder\n",
+    }
+
+    expect read_file("club/hotel-5-3-2-key.svg") is not none
+    expect read_file("club/hotel-5-3-2-sheet.svg") is none
+  })
+}
+
+test "only --solution saves a solution, and it changes neither sheet nor key" with scenarios {
+  with_tool(() => {
+    _ = run_command("--seed 1 --out plain")
+    expect run_command("--seed 1 --solution --out club").stderr
+      == "saved hotel-5-3-1-sheet.svg, hotel-5-3-1-key.svg and hotel-5-3-1-solution.svg\n"
+
+    expect read_file("plain/hotel-5-3-1-solution.svg") is none
+    for name in ["hotel-5-3-1-key.svg", "hotel-5-3-1-sheet.svg"] {
+      expect read_file("club/{name}") is some(svg) and read_file("plain/{name}") == svg
+    }
+  })
+}
+
 test "two runs can save in one folder at the same time" with scenarios {
   with_tool(() => {
     check_concurrent("--rooms 3 --seed 1 --out club", "--rooms 3 --seed {each(1, 2)} --out club")

@@ -26,12 +26,24 @@ pub fn svgs(
   blocks: [Block],
   arrange: fn([Block]) -> Block,
   least_scale: F64,
+  imprint_size: F64 = 12.0,
 ) -> List<Text> {
   spans = paging.fill(blocks, together => scale_to_fit(arrange(together)) >= least_scale)
   List.filled_by(spans.size, index => {
     body = arrange(blocks[spans[index].start..spans[index].end])
-    svg(subtitle, recipe, body, page_number(index + 1, spans.size))
+    svg(subtitle, recipe, body, page_number(index + 1, spans.size), imprint_size)
   })
+}
+
+// Puts each block below the one before.
+pub fn stacked(blocks: [Block], width: F64, gap: F64) -> Block {
+  var parts = List<Html>(), y = 0.0
+  for block in blocks {
+    parts.push(at(vec2(0.0, y), block.drawing))
+    y += block.height + gap
+  }
+
+  Block { drawing: Html.join(parts), width, height: y - gap }
 }
 
 // Only the body is shrunk. The margins aren't, since a printer can't reach the edges.
@@ -46,7 +58,7 @@ fn page_number(page: Int, page_count: Int) -> Html {
   at(vec2(page_width - margin, 94.0), label("Page {page} of {page_count}", 15.0, "end"))
 }
 
-fn svg(subtitle: Str, recipe: Recipe, body: Block, numbering: Html) -> Text {
+fn svg(subtitle: Str, recipe: Recipe, body: Block, numbering: Html, imprint_size: F64) -> Text {
   scale = scale_to_fit(body)
   middle = page_width / 2.0
   parts = [
@@ -54,7 +66,10 @@ fn svg(subtitle: Str, recipe: Recipe, body: Block, numbering: Html) -> Text {
     at(vec2(middle, 94.0), ruled(subtitle)),
     numbering,
     at(vec2(middle - scale * body.width / 2.0, header_height), body.drawing, scale),
-    at(vec2(middle, page_height - 30.0), label(wording.imprint(recipe), 12.0, fill: "#777")),
+    at(
+      vec2(middle, page_height - 30.0),
+      label(wording.imprint(recipe), imprint_size, fill: "#777"),
+    ),
   ]
 
   file: Html = """

@@ -28,15 +28,7 @@ pub fn svgs(clues: Clues, recipe: Recipe) -> List<Text> {
   page.svgs("A puzzle in {clues.room_count} rooms", recipe, blocks, stacked, least_scale)
 }
 
-fn stacked(blocks: [Block]) -> Block {
-  var parts = List<Html>(), y = 0.0
-  for block in blocks {
-    parts.push(at(vec2(0.0, y), block.drawing))
-    y += block.height + gap
-  }
-
-  Block { drawing: Html.join(parts), width, height: y - gap }
-}
+fn stacked(blocks: [Block]) -> Block { page.stacked(blocks, width, gap) }
 
 fn instructions_block(room_count: Size) -> Block {
   var parts = List<Html>(), y = 0.0
