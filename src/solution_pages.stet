@@ -9,6 +9,7 @@ import ./solution { Move }
 
 const width = 760.0
 const gap = 8.0
+const heading_height = 24.0
 const line_height = 19.0
 const space_width = 8.0
 const least_scale = 0.91
@@ -27,11 +28,11 @@ fn stacked(blocks: [Block]) -> Block { page.stacked(blocks, width, gap) }
 
 fn legend_block(moves: [Move]) -> Block {
   parts = [
-    at(vec2(0.0, 22.0), label(explanation.heading(moves), 20.0, "start")),
-    at(vec2(0.0, 30.0), lines(explanation.legend)),
+    at(vec2(0.0, 15.0), label(explanation.heading(moves), 20.0, "start")),
+    at(vec2(0.0, heading_height), lines(explanation.legend)),
   ]
 
-  height = 30.0 + F64(explanation.legend.size) * line_height + gap
+  height = heading_height + F64(explanation.legend.size) * line_height + gap
   Block { drawing: Html.join(parts), width, height }
 }
 

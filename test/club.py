@@ -43,16 +43,17 @@ def printed_answer(text):
 
 
 def pages(stem):
-    """Returns the paths of a sheet's or a key's pages, in order."""
+    """Returns the paths of a sheet's, a key's or a solution's pages, in order."""
     count = len(glob.glob(f"{stem}*"))
     return [f"{stem}.svg"] + [f"{stem}-{number}.svg" for number in range(2, count + 1)]
 
 
 def save(rooms, pictures, seed):
-    """Returns what's printed with the answer, and the paths of the sheet's pages and the key's."""
-    text = run(command(rooms, pictures, seed) + " --answer --out club")
+    """Returns what's printed with the answer and the solution, and the paths of the sheet's pages,
+    the key's and the solution's."""
+    text = run(command(rooms, pictures, seed) + " --answer --solution --out club")
     name = f"club/hotel-{rooms}-{pictures}-{seed}"
-    return text, pages(f"{name}-sheet"), pages(f"{name}-key")
+    return text, pages(f"{name}-sheet"), pages(f"{name}-key"), pages(f"{name}-solution")
 
 
 def try_each(puzzles, check):

@@ -1,9 +1,9 @@
 #!/usr/bin/env python3
-"""Checks that all of each sheet and key is on its page and large enough, that nothing covers a
-clue, and that no paper is wasted."""
+"""Checks that all of each sheet, key and solution is on its page and large enough, that nothing
+covers a clue, and that no paper is wasted."""
 import math
 import re
-from itertools import combinations, pairwise
+from itertools import combinations, pairwise, takewhile
 
 import paper
 from club import SAMPLES, save, try_each
@@ -160,8 +160,24 @@ def check_key_is_full(marks, next_marks):
     assert height_of(marks) + extra > BODY_HEIGHT
 
 
+def check_solution(page):
+    check_margins(page)
+    check_apart(only(page.marks, "text"))
+    for text in only(page.marks, "text"):
+        assert paper.font_size(text) >= 9 * POINT, f"too small: {text}"
+
+
+def check_solution_is_full(marks, next_marks):
+    """Even at 9 points, the next move wouldn't fit with 6 mm of white space around it."""
+    def least_height(some):
+        return height_of(some) * 9 * POINT / paper.font_size(some[-1])
+
+    next_move = next_marks[:1] + list(takewhile(lambda text: not text.is_bold, next_marks[1:]))
+    assert least_height(marks) + least_height(next_move) + 6 * MM > BODY_HEIGHT
+
+
 def check(rooms, pictures, seed):
-    sheet, key = ([paper.read(path) for path in paths] for paths in save(rooms, pictures, seed)[1:])
+    sheet, key, solution = ([paper.read(path) for path in paths] for paths in save(rooms, pictures, seed)[1:])
     for page in sheet:
         check_sheet(page)
         check_sheet_sizes(body_of(page))
@@ -174,6 +190,10 @@ def check(rooms, pictures, seed):
         check_real_map_size(key[0].marks)
     for page, following in pairwise(key):
         check_key_is_full(body_of(page), body_of(following))
+    for page in solution:
+        check_solution(page)
+    for page, following in pairwise(solution):
+        check_solution_is_full(body_of(page), body_of(following))
 
 
 # In these, step numbers once hid an arrowhead, a door or other numbers, or crossed a border.

@@ -18,7 +18,7 @@ GRAY = "#b9b2a6"
 # Every page is measured in the same units, with this many to a millimeter.
 MM = 848 / 210
 
-Shape = namedtuple("Shape", "tag look words x y scale")
+Shape = namedtuple("Shape", "tag look words x y scale is_bold")
 
 
 class Box(namedtuple("Box", "left top right bottom")):
@@ -45,7 +45,7 @@ class Box(namedtuple("Box", "left top right bottom")):
 
 # `kind` is picture, door, text, room, panel, badge, arrow, head or rule. `value` is an icon's name,
 # a text's words, or else a color. An arrow's points run along it, and a head's first is its tip.
-Mark = namedtuple("Mark", "kind value box points")
+Mark = namedtuple("Mark", "kind value box points is_bold")
 Page = namedtuple("Page", "box marks")
 
 
@@ -53,7 +53,7 @@ def numbers(text):
     return [float(each) for each in re.findall(r"-?[\d.]+", text)]
 
 
-def shapes_in(group, x=0, y=0, scale=1):
+def shapes_in(group, x=0, y=0, scale=1, is_bold=False):
     """Yields the shapes in the order that they're painted, each with its origin on the page."""
     for element in group:
         tag = element.tag.split("}")[1]
@@ -62,16 +62,17 @@ def shapes_in(group, x=0, y=0, scale=1):
             transform = element.get("transform", "translate(0 0) scale(1)")
             assert re.fullmatch(r"translate\(\S+ \S+\) scale\([\d.]+\)", transform), transform
             right, down, times = numbers(transform)
-            yield from shapes_in(element, x + scale * right, y + scale * down, scale * times)
+            weight = element.get("font-weight", "bold" if is_bold else "normal")
+            yield from shapes_in(element, x + scale * right, y + scale * down, scale * times, weight == "bold")
         elif tag != "title":
             assert set(element.attrib) <= ON_SHAPES and len(element) == 0, element.attrib
             look = {name: value for name, value in element.attrib.items() if name != "class"}
-            yield Shape(tag, look, element.text, x, y, scale)
+            yield Shape(tag, look, element.text, x, y, scale, is_bold)
 
 
 def drawing(shapes):
     """What these shapes look like together, wherever they are and however large."""
-    _, _, _, x, y, scale = shapes[0]
+    _, _, _, x, y, scale, _ = shapes[0]
     return [(each.tag, each.look, each.words, round((each.x - x) / scale, 1),
              round((each.y - y) / scale, 1), round(each.scale / scale, 2)) for each in shapes]
 
@@ -88,7 +89,7 @@ ICONS = stored_icons()
 def mark(kind, value, shape, points):
     placed = [(shape.x + shape.scale * x, shape.y + shape.scale * y) for x, y in points]
     xs, ys = zip(*placed)
-    return Mark(kind, value, Box(min(xs), min(ys), max(xs), max(ys)), placed)
+    return Mark(kind, value, Box(min(xs), min(ys), max(xs), max(ys)), placed, shape.is_bold)
 
 
 def icon_mark(name, shape):

@@ -2,10 +2,11 @@
 """Plays the built program's puzzles as a club member would, from what the SVG files show.
 
 It solves each sheet with a solver of its own, and compares that with the printed answer and
-the arrows in the key.
+the arrows in the key. It also reads the solution's pages.
 """
 import math
 import re
+from itertools import pairwise
 
 import paper
 from club import SAMPLES, command, printed_answer, printed_diaries, save, try_each
@@ -208,8 +209,25 @@ def check_key(pages, blank_rooms, hung, doors, guests):
         check_trace(trace, blank_rooms, hung, doors, name, diary)
 
 
+def check_solution(pages, printed):
+    """The pages have the printed lines, in order. Each move is bold, and has its reasons below it."""
+    rows = [[text for [text] in lines_of(marks)] for marks in pages]
+    lines = [line for line in printed.splitlines() if line]
+    texts = [text for page in rows for text in page]
+    assert [text.value for text in texts] == [line.strip() for line in lines]
+    assert [text.is_bold for text in texts] == ["->" in line for line in lines]
+    assert all(page[0].is_bold for page in rows[1:]), "a move is split between pages"
+
+    unread = iter(lines)
+    for page in rows:
+        indents = sorted((len(line) - len(line.lstrip()), text.box.left) for text, line in zip(page, unread))
+        for (indent, left), (deeper, right) in pairwise(indents):
+            assert (indent < deeper) == (left < right), "a line has lost its indent"
+
+
 def play(rooms, pictures, seed):
-    text, sheet, key = save(rooms, pictures, seed)
+    printed, sheet, key, solution_pages = save(rooms, pictures, seed)
+    text, printed_solution = re.split(r"\n(?=Solution \()", printed)
     imprint = command(rooms, pictures, seed)
 
     # The sheet sets the same puzzle as the printed text.
@@ -232,6 +250,7 @@ def play(rooms, pictures, seed):
         [room_name(room), picture, room_name(doors[room, "red"]), room_name(doors[room, "blue"])]
         for room, picture in enumerate(hung)]
     check_key(read_bodies(key, "The key", imprint), blank_rooms, hung, doors, guests)
+    check_solution(read_bodies(solution_pages, "The solution", imprint), printed_solution)
 
 
 try_each(SAMPLES, play)
