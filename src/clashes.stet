@@ -1,18 +1,45 @@
 // Sees that a sketch is hopeless before the doors that would show it are drawn.
 import ./hotel { Diary, Hotel }
-import ./rules { fits_all, is_true, room_after }
+import ./rules { fits_all, is_true, picture_after, room_after }
 import ./sketch { Sketch }
 
 // A step of a guest's diary. Ada's third is guest 0, number 3.
 pub data GuestStep { guest: Size, number: Size }
 
+pub spec fn GuestStep.is_in(self, diaries: [Diary]) -> Bool {
+  @guest < diaries.size and @number <= diaries[@guest].steps.size
+}
+
+// On this map, the step enters a room that doesn't have the picture in the diary.
+pub spec fn GuestStep.sees_wrong_picture(self, hotel: Hotel, diaries: [Diary]) -> Bool {
+  @is_in(diaries)
+    and hotel.rooms[room_after(hotel, diaries[@guest].steps, @number)].picture
+      != picture_after(diaries[@guest], @number)
+}
+
+// On this map, the two steps enter the same room, and yet they note different pictures.
+pub spec fn GuestStep.disagrees_with(
+  self,
+  other: GuestStep,
+  hotel: Hotel,
+  diaries: [Diary],
+) -> Bool {
+  @is_in(diaries)
+    and other.is_in(diaries)
+    and room_after(hotel, diaries[@guest].steps, @number)
+      == room_after(hotel, diaries[other.guest].steps, other.number)
+    and picture_after(diaries[@guest], @number) != picture_after(diaries[other.guest], other.number)
+}
+
 // Finds two guests who wait at the same undrawn door, and go on to disagree about what's beyond it.
 // Returns the steps where the first such guest and their first such partner differ.
 pub fn first_disagreement(sketch: Sketch, diaries: [Diary]) -> (GuestStep, GuestStep)? {
-  claim if result is not none {
+  claim if result is some((one, other)) {
     every hotel: Hotel {
       every names: List<Size> {
-        if sketch.shows(hotel, names) { not fits_all(hotel, diaries) }
+        if sketch.shows(hotel, names) {
+          one.disagrees_with(other, hotel, diaries) and not fits_all(hotel, diaries)
+        }
       }
     }
   }
@@ -37,12 +64,16 @@ pub fn first_disagreement(sketch: Sketch, diaries: [Diary]) -> (GuestStep, Guest
 // the numbers of the steps where they first do.
 fn disagreement(one: Diary, one_left: Size, other: Diary, other_left: Size) -> (Size, Size)? {
   require one_left <= one.steps.size, other_left <= other.steps.size
-  claim if result is not none {
-    every hotel: Hotel {
-      if are_together(hotel, one, one_left, other, other_left) {
-        not (is_true(one, hotel) and is_true(other, hotel))
+  claim if result is some((number, other_number)) {
+    number <= one.steps.size
+      and other_number <= other.steps.size
+      and picture_after(one, number) != picture_after(other, other_number)
+      and every hotel: Hotel {
+        if are_together(hotel, one, one_left, other, other_left) {
+          room_after(hotel, one.steps, number) == room_after(hotel, other.steps, other_number)
+            and not (is_true(one, hotel) and is_true(other, hotel))
+        }
       }
-    }
   }
 
   for ahead in 0..min(one_left, other_left) {

@@ -1,7 +1,9 @@
 // The search for a rival: a map that a puzzler could hand in in place of the answer.
 import ./clashes { first_disagreement }
 import ./hotel { Diary, Door, Hotel, Picture, lobby }
-import ./rules { are_names, fits_all, is_renaming, is_rival, is_same_map, same_map_is_transitive }
+import ./rules {
+  fits_all, is_renaming, is_rival, is_same_map, names_need_rooms, same_map_is_transitive,
+}
 import ./sketch { Exit, Sketch }
 
 // No way of finishing the sketch gives a rival.
@@ -190,11 +192,4 @@ fn is_answer(found: Hotel, answer: Hotel) -> Bool {
   }
 
   answer.is_renamed_as(found, names.map(name => name else panic("every room can be reached")))
-}
-
-proof fn names_need_rooms(names: [Size], count: Int, hotel: Hotel) {
-  require are_names(names, count, hotel)
-  claim count <= hotel.rooms.size
-
-  pigeonhole_in_range(names, name => name, 0, hotel.rooms.size)
 }

@@ -1,5 +1,5 @@
 // The specification's promises, as terms for claims. None of this runs, or calls the code.
-import ./hotel { Diary, Door, Hotel, Step }
+import ./hotel { Diary, Door, Hotel, Picture, Step }
 
 // The room that a guest is in after the first `count` steps. Room 0 is the lobby.
 pub spec fn room_after(hotel: Hotel, steps: [Step], count: Int) -> Int {
@@ -8,6 +8,11 @@ pub spec fn room_after(hotel: Hotel, steps: [Step], count: Int) -> Int {
   if count <= 0 or count > steps.size { return 0 }
   room = hotel.rooms[room_after(hotel, steps, count - 1)]
   if steps[count - 1].door == :red { room.red } else { room.blue }
+}
+
+// The picture that a diary notes after the first `count` steps.
+pub spec fn picture_after(diary: Diary, count: Int) -> Picture {
+  if 0 < count <= diary.steps.size { diary.steps[count - 1].picture } else { diary.lobby_picture }
 }
 
 // A guest who starts in the lobby and takes the diary's doors sees the diary's pictures.
@@ -113,4 +118,11 @@ pub proof fn same_map_is_transitive(first: Hotel, second: Hotel, third: Hotel) {
     both = names.map(name => later[name])
     prove is_renaming(first, third, both)
   }
+}
+
+pub proof fn names_need_rooms(names: [Size], count: Int, hotel: Hotel) {
+  require are_names(names, count, hotel)
+  claim count <= hotel.rooms.size
+
+  pigeonhole_in_range(names, name => name, 0, hotel.rooms.size)
 }

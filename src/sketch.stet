@@ -1,6 +1,6 @@
 // A map that's partly drawn, as a puzzler's is.
 import ./hotel { Diary, Door, Hotel, Picture, Room, lobby }
-import ./rules { are_names, is_renaming, is_true, room_after }
+import ./rules { are_names, is_renaming, is_true, picture_after, room_after }
 
 // A door is none until it's drawn.
 pub data SketchedRoom { picture: Picture, red: Size? = none, blue: Size? = none }
@@ -89,10 +89,14 @@ pub fn Sketch.with_new_room(self, exit: Exit, picture: Picture) -> Sketch {
 
 pub fn Sketch.follow(self, diary: Diary) -> Trail {
   // No way of finishing the sketch can mend a contradiction.
-  claim if result is :contradicts(_) {
-    every hotel: Hotel {
+  claim if result is :contradicts(taken) {
+    taken <= diary.steps.size and every hotel: Hotel {
       every names: List<Size> {
-        if @shows(hotel, names) { not is_true(diary, hotel) }
+        if @shows(hotel, names) {
+          not is_true(diary, hotel)
+            and hotel.rooms[room_after(hotel, diary.steps, taken)].picture
+              != picture_after(diary, taken)
+        }
       }
     }
   }
