@@ -28,8 +28,41 @@ pub spec fn Clash.holds(self, hotel: Hotel, clues: Clues) -> Bool {
   }
 }
 
+// The door isn't drawn yet, and on any map that fits, the picture that was seen is behind it.
+pub spec fn Wait.is_on(self, sketch: Sketch, diaries: [Diary]) -> Bool {
+  @exit.room < sketch.rooms.size
+    and sketch.rooms[@exit.room].behind(@exit.door) is none
+    and every hotel: Hotel {
+      every names: List<Size> {
+        if sketch.shows(hotel, names) and fits_all(hotel, diaries) {
+          hotel.rooms[@room_behind(hotel, names)].picture == @picture
+        }
+      }
+    }
+}
+
+// Where the door really leads, on a map where the sketch's room r is called `names[r]`.
+pub spec fn Wait.room_behind(self, hotel: Hotel, names: [Size]) -> Size {
+  claim result < hotel.rooms.size
+
+  if @exit.room >= names.size or names[@exit.room] >= hotel.rooms.size { return 0 }
+  hotel.rooms[names[@exit.room]].behind(@exit.door)
+}
+
+pub spec fn Wait.right_choice(self, hotel: Hotel, names: [Size]) -> Choice {
+  if names.find(@room_behind(hotel, names)) is some(room) { :drawn(room) } else { :new }
+}
+
+// The names of the sketch's rooms, once the right choice is drawn.
+pub spec fn Wait.names_after(self, hotel: Hotel, names: [Size]) -> [Size] {
+  to = @room_behind(hotel, names)
+  if names.has(to) { names } else { names + [to] }
+}
+
 // Returns the guests who wait, in order.
 pub fn waits(sketch: Sketch, diaries: [Diary]) -> List<Wait> {
+  claim every wait in result { wait.is_on(sketch, diaries) }
+
   var waiting = List<Wait>()
   for guest, diary in diaries {
     :stops(exit, steps_left) = sketch.follow(diary) else continue
@@ -42,8 +75,22 @@ pub fn waits(sketch: Sketch, diaries: [Diary]) -> List<Wait> {
 }
 
 pub fn Wait.choices(self, sketch: Sketch) -> List<Choice> {
+  // The right choice is never left out.
+  claim every hotel: Hotel {
+    every names: List<Size> {
+      if sketch.shows(hotel, names)
+          and hotel.rooms[@room_behind(hotel, names)].picture == @picture {
+        result.has(@right_choice(hotel, names))
+      }
+    }
+  }
+
   var choices = List<Choice>()
   for at, room in sketch.rooms {
+    invariant every done in 0..at {
+      if sketch.rooms[done].picture == @picture { choices.has(:drawn(done)) }
+    }
+
     if room.picture == @picture { choices.push(:drawn(at)) }
   }
 
@@ -52,6 +99,16 @@ pub fn Wait.choices(self, sketch: Sketch) -> List<Choice> {
 }
 
 pub fn Wait.draw(self, choice: Choice, sketch: Sketch) -> Sketch {
+  claim every hotel: Hotel {
+    every names: List<Size> {
+      if sketch.shows(hotel, names)
+          and hotel.rooms[@room_behind(hotel, names)].picture == @picture
+          and choice == @right_choice(hotel, names) {
+        result.shows(hotel, @names_after(hotel, names))
+      }
+    }
+  }
+
   match choice {
     :drawn(room) => sketch.with_door(@exit, room)
     :new => sketch.with_new_room(@exit, @picture)
