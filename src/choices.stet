@@ -2,7 +2,7 @@
 part proofs/choices
 
 import ./clashes { GuestStep, first_disagreement }
-import ./hotel { Diary, Hotel, Picture }
+import ./hotel { Diary, Door, Hotel, Picture }
 import ./puzzle { Clues }
 import ./rules { are_names, fits_all, is_true, names_need_rooms, room_after }
 import ./sketch { Exit, Sketch }
@@ -62,6 +62,9 @@ pub spec fn Wait.names_after(self, hotel: Hotel, names: [Size]) -> [Size] {
 // Returns the guests who wait, in order.
 pub fn waits(sketch: Sketch, diaries: [Diary]) -> List<Wait> {
   claim every wait in result { wait.is_on(sketch, diaries) }
+  claim if result.is_empty() {
+    every diary in diaries { sketch.follow(diary) is not :stops(_, _) }
+  }
 
   var waiting = List<Wait>()
   for guest, diary in diaries {
@@ -106,6 +109,16 @@ pub fn Wait.draw(self, choice: Choice, sketch: Sketch) -> Sketch {
           and choice == @right_choice(hotel, names) {
         result.shows(hotel, @names_after(hotel, names))
       }
+    }
+  }
+
+  // It draws this door, and no other.
+  claim result.rooms.size == sketch.rooms.size + if choice is :new { 1 } else { 0 }
+  claim every at, room in result.rooms {
+    every door: Door {
+      (room.behind(door) is not none)
+        == (@exit == Exit { room: at, door }
+          or (at < sketch.rooms.size and sketch.rooms[at].behind(door) is not none))
     }
   }
 

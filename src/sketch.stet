@@ -25,6 +25,13 @@ pub spec fn Sketch.shows(self, hotel: Hotel, names: [Size]) -> Bool {
   }
 }
 
+// This door of the hotel is drawn, where the sketch's room r is called `names[r]`.
+pub spec fn Sketch.has_drawn(self, room: Int, door: Door, names: [Size]) -> Bool {
+  any at, name in names {
+    name == room and at < @rooms.size and @rooms[at].behind(door) is not none
+  }
+}
+
 // In the hotel, the exit's door leads to the room `to`.
 pub spec fn Exit.leads_to(self, to: Int, hotel: Hotel, names: [Size]) -> Bool {
   @room < names.size
@@ -110,6 +117,19 @@ pub fn Sketch.follow(self, diary: Diary) -> Trail {
     }
   }
 
+  // A diary that fits has used only doors that are drawn.
+  claim if result is :fits {
+    every hotel: Hotel {
+      every names: List<Size> {
+        if @shows(hotel, names) {
+          every at, step in diary.steps {
+            @has_drawn(room_after(hotel, diary.steps, at), step.door, names)
+          }
+        }
+      }
+    }
+  }
+
   // A guest who stops is in the exit's room, however the sketch is finished.
   claim if result is :stops(exit, steps_left) {
     exit.room < @rooms.size and steps_left <= diary.steps.size and every hotel: Hotel {
@@ -130,7 +150,8 @@ pub fn Sketch.follow(self, diary: Diary) -> Trail {
         if @shows(hotel, names) {
           room_after(hotel, diary.steps, at) == names[here] and every done in 0..at {
             hotel.rooms[room_after(hotel, diary.steps, done + 1)].picture
-              == diary.steps[done].picture
+                == diary.steps[done].picture
+              and @has_drawn(room_after(hotel, diary.steps, done), diary.steps[done].door, names)
           }
         }
       }
