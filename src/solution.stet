@@ -59,6 +59,7 @@ pub fn solve(made: Puzzle) -> List<Move> {
       (Kind.given, hint(first, made.answer, names))
     }
 
+    // The answer is a possible map, so whatever was deduced is true of it.
     prove is_possible(made.answer, clues)
     prove found.wait.is_on(sketch, clues.diaries)
     prove found.choice == found.wait.right_choice(made.answer, names)
@@ -67,6 +68,8 @@ pub fn solve(made: Puzzle) -> List<Move> {
     spec names_before = names
     sketch = found.wait.draw(found.choice, sketch)
     if move.is_new { names.push(move.to) }
+
+    // Just this door was drawn, and it wasn't before.
     prove every room in 0..made.answer.rooms.size {
       every door: Door {
         sketch.has_drawn(room, door, names)

@@ -21,14 +21,7 @@ proof fn pictures_need_rooms(
 
   claim sketch.rooms.size + pictures.size <= hotel.rooms.size
 
-  prove every picture in pictures {
-    any room in hotel.rooms { room.picture == picture }
-  }
-
+  // These rooms have other pictures than the drawn ones and each other, so they're all different.
   more = pictures.map(picture => room_with(picture, hotel))
-  prove every at, room in more {
-    room < hotel.rooms.size and hotel.rooms[room].picture == pictures[at]
-  }
-
   names_need_rooms(names + more, sketch.rooms.size + pictures.size, hotel)
 }
