@@ -1,5 +1,6 @@
 #!/usr/bin/env python3
-"""Checks that none of many seeds seems to hang, at the sizes where rivals are hardest to rule out.
+"""Checks that none of many seeds seems to hang, at the sizes where rivals are hardest to rule out,
+and nor does the longest search for a level that's known.
 
 It takes a few minutes. From the project's top: PROGRAM=out/hotel slow/speeds.py
 """
@@ -9,9 +10,12 @@ import sys
 from concurrent.futures import ThreadPoolExecutor
 
 sys.path.insert(0, str(pathlib.Path(__file__).parent.parent / "test"))
-from club import check_speed, try_each
+from club import check_speed, command, run, try_each
 
 PUZZLES = [(*size, seed) for size in [(10, 2), (9, 2), (10, 3)] for seed in range(20_000)]
 
 with ThreadPoolExecutor(os.cpu_count()) as pool:
     list(pool.map(lambda puzzle: try_each([puzzle], check_speed), PUZZLES))
+
+found = run(command(10, 2, 1041) + " --level easy", seconds=120)
+assert found.endswith(command(10, 2, 2688) + " --level easy\n")
