@@ -18,7 +18,7 @@ None.
      proportion to the frames.
    - In the key, room names are 6 points, and picture frames are 4 mm wide. From seven rooms up, the
      real map's frames are 8 mm wide.
-   - On the solution's pages, every word is 9 points, including the command.
+   - On the solution's pages, every word is at least 9 points, including the command.
 9. A solution draws every door once, as the key has it. Every reason that it gives is true, and
    follows from the puzzle and the earlier moves alone.
 10. A puzzle made with `--level` has that level, and the command on its pages makes it again.
@@ -57,7 +57,8 @@ A puzzle is `hard` if any move is given, else `medium` if any is a what-if, else
   the level. Without `--level`, the command has no level, even with `--solution`.
 - The solution is printed last, after any answer. Its rooms have the key's names, so new ones can
   turn up out of order. Under a forced or what-if move, each other choice gets its reason: the lobby,
-  then rooms by number, then new. Lines over 80 columns wrap at spaces, indented by four.
+  then rooms by number, then new. Lines over 80 columns wrap at spaces, indented by four. That includes
+  the space in a name such as Guest 17.
 - The seed is on the sheet as well as the key, so that the two can be matched.
 - Diaries are listed shortest first. The rooms are Lobby, 101, 102 and so on, in the order that the
   diaries first enter them, and stand in the same places on the sheet and the key.

@@ -18,6 +18,7 @@ that it can find, and then trims the diaries and last steps that aren't needed.
 
     out/hotel                                    # print a new puzzle of five rooms
     out/hotel --seed 1 --answer                  # the puzzle above, and its answer
+    out/hotel --level easy --solution            # one for beginners, and how to solve it
     out/hotel --rooms 7 --pictures 2 --out club  # a harder one, also saved as SVG in club/
 
 | Option | |
@@ -25,18 +26,41 @@ that it can find, and then trims the diaries and last steps that aren't needed.
 | `--rooms N` | 3 to 10, counting the lobby. The default is 5. |
 | `--pictures N` | 2 to 6, and fewer than the rooms. Fewer is harder. The default is 3, or 2 for three rooms. |
 | `--seed N` | Which puzzle to make. The default is a random one. |
+| `--level easy`, `medium` or `hard` | Count up from the seed, and take the first puzzle of this level. |
 | `--answer` | Print the map and each guest's route too. |
+| `--solution` | Print the level, and how to solve it a door at a time. With `--out`, save that too, as `…-solution.svg`. |
 | `-o`, `--out DIR` | Save `hotel-ROOMS-PICTURES-SEED-sheet.svg` and `…-key.svg` in this folder. Later pages are `…-sheet-2.svg`, `…-key-2.svg` and so on. |
 
 The sheet has the diaries and a blank map. The key has the real map, and each diary traced over it.
 Each takes as many pages of A4 as it needs, and every page ends with the command that makes the same
 puzzle again. Printed at full size, the sheet's picture frames are at least 9 mm wide. The key's are
 at least 4 mm, or 8 mm on the real map of seven rooms or more, and its room names are at least 6 points.
+The solution's words are at least 9 points.
 
 Most puzzles take a few milliseconds. With ten rooms and two pictures, about one seed in 4,000 takes
 over a second, and the slowest of 60,000 took 12. Rarer ones may take much longer.
 
 It exits with 2 for a wrong option, and with 1 if it can't save or print.
+
+## Levels and solutions
+
+A solution draws one door in each move, and says why the door can't lead anywhere else. `Ada#2` is
+Ada's second step:
+
+    Ada#2: 101 -red-> 102 (new), forced
+      not Lobby: Ada#3 and Cleo#1 disagree
+    Ada#3: 102 -blue-> 103 (new), forced
+    Basil#2: 101 -blue-> 103, what-if
+      not new: dead end at Basil#5 after Basil#3
+
+In an `easy` puzzle, every move is *forced*: each other choice clashes as soon as it's drawn. A
+`medium` one needs a *what-if*, where you pencil in a choice and follow it to a dead end. In a `hard`
+one even that runs out, and a door is *given* as a hint. NOTES.md has the exact rules.
+
+`--level` never gives up, and every size has all three levels. The rarest is `easy` with ten rooms and
+two pictures, at about one seed in 250. That takes 5 seconds on average, and the longest of 253
+searches, which covered 63,000 seeds, took 33. An unlucky one may take minutes. The seed that was found
+is in the file names and the command, so making the puzzle again needs no search.
 
 ## What's proved
 
@@ -57,12 +81,27 @@ The claims are on `Puzzle` and `make` in src/puzzle.stet, and src/rules.stet def
 The compiler also holds `make` to its seed and options: it can't read a clock, a file or the
 system's random numbers.
 
-The page breaks are proved too, by the claims on `fill` in src/paging.stet. Each diary, map or walk
-that it's given goes on just one page, in order. No page is blank or too full, and a page ends only
-when the next thing won't fit. Measuring what fits, and drawing each page, are only tested.
+These are proved of solutions and levels, in src/solution.stet, deduction.stet, choices.stet and
+levels.stet:
 
-The proofs don't say that `make` returns a puzzle, and they cover nothing else about how it's
-printed, drawn or saved.
+- A solution draws every door of the answer once, to the room that it really leads to, and never
+  rejects that choice.
+- Each clash that's found is true, however the map is finished: it would take too many rooms, or the
+  named step sees the wrong picture, or the two named steps enter one room and note different pictures.
+- A choice that's said to have a dead end can't be finished as a map that fits. Which steps the dead
+  end names is only tested.
+- `--level` gives the ordinary puzzle of the first seed, counting up, whose solution has that level.
+
+The code that finds moves and reasons is given the diaries, the number of rooms and the doors drawn so
+far, and never the answer. That it picks the move and the level that the club's rules do, and that
+each reason ends up under the right move and room name, is only tested.
+
+The page breaks are proved too, by the claims on `fill` in src/paging.stet. Each diary, map, walk or
+move that it's given goes on just one page, in order. No page is blank or too full, and a page ends
+only when the next thing won't fit. Measuring what fits, and drawing each page, are only tested.
+
+The proofs don't say that a puzzle, a solution or a seed is ever found, and they cover nothing else
+about how those are printed, drawn or saved.
 
 ## What's only tested
 
@@ -73,17 +112,23 @@ printed, drawn or saved.
   every size with stored digests. A change that touched only rarer puzzles could get past it.
 - **That the text shows the puzzle that was checked.** It's read back for generated diaries and
   routes, and for the answer at every size. No line is wider than 80 columns.
-- **That the sheet and the key show it too, and the sheet's map is blank.** test/solve.py reads 68
-  saved sheets, of every size, page by page, by their shapes and where they lie. It solves each with
-  its own solver, and compares the names, numbers, diaries and arrows with the key and the printed
-  text. It knows the pictures and doors by test/expected/icons.svg, which was checked by eye.
+- **That a solution has the moves, reasons and level that the club's rules give, in their order and
+  with the key's names.** test/reasons.py compares 438 solutions, word for word, with those of a slow
+  model in test/pencil.py. test/solve.py reads the same words back from the saved pages, and checks
+  that moves are bold and never split.
+- **That `--level` finds a puzzle, and the command on its pages makes it again,** for every level at
+  every size, in test/levels.py.
+- **That the sheet and the key show the puzzle too, and the sheet's map is blank.** test/solve.py
+  reads 68 saved sheets, of every size, page by page, by their shapes and where they lie. It solves
+  each with its own solver, and compares the names, numbers, diaries and arrows with the key and the
+  printed text. It knows the pictures and doors by test/expected/icons.svg, which was checked by eye.
 - **That everything is a quarter of an inch from the paper's edge, and nothing covers a clue or a
   step number,** in test/layout.py. It estimates how wide words are, since that depends on the
   reader's fonts.
-- **That pages are large enough, and no paper is wasted.** test/layout.py measures the frames and
-  names on saved pages, and checks that the next thing wouldn't have fitted. A page is never shrunk
-  past a fixed scale, and the key's sizes are tested at that scale for every number of rooms. A diary
-  too long for a page would stop the program, but a guest takes at most 24 steps, and those fit.
+- **That pages are large enough, and no paper is wasted.** test/layout.py measures the frames, names
+  and solutions on saved pages, and checks that the next thing wouldn't have fitted. A page is never
+  shrunk past a fixed scale, and the key's sizes are tested at that scale for every number of rooms. A
+  diary too long for a page would stop the program, but a guest takes at most 24 steps, and those fit.
 - That the pictures are shared out evenly, and the other rules for wiring in NOTES.md, on two
   puzzles of every size.
 - That arrows keep clear of other rooms, doors and arrowheads, however many lead to one room.
