@@ -1,7 +1,11 @@
 # Notes
 
 ## Open questions
-None.
+- **What should `--lobby` do if other rooms already have the chosen picture?** The ticket only
+  rehangs the rooms that looked like the lobby. But then two pictures become one, and the diaries
+  usually fit other maps too: with `--seed 1 --lobby sun`, 36 would. That breaks rule 2, and the
+  solution's reasons wouldn't hold either. So for now the two pictures trade places, and those other
+  rooms get the lobby's old picture. Is that what you want?
 
 ## Rules that must always hold
 1. The diaries are true: each starts in the lobby, and can be walked on the key's map.
@@ -21,7 +25,10 @@ None.
    - On the solution's pages, every word is at least 9 points, including the command.
 9. A solution draws every door once, as the key has it. Every reason that it gives is true, and
    follows from the puzzle and the earlier moves alone.
-10. A puzzle made with `--level` has that level, and the command on its pages makes it again.
+10. A puzzle made with `--level` has that level.
+11. In a puzzle made with `--lobby`, the lobby has the picture that I chose, and every diary starts
+    with it.
+12. The command on a page makes that page again, with the same pictures.
 
 ## How we solve
 Start with only the lobby drawn. Follow each diary along the drawn doors. Its guest *waits* at the
@@ -55,6 +62,11 @@ A puzzle is `hard` if any move is given, else `medium` if any is a what-if, else
 - `--level` tries the given or random seed itself, and then counts up. After 4294967295 comes 0. It
   never gives up. File names and the command have the seed that it found, and the command ends with
   the level. Without `--level`, the command has no level, even with `--solution`.
+- `--lobby` gives the seed's usual puzzle, with the chosen picture in every room that had the
+  lobby's old one, and the old one in any room that had the chosen one. The rooms' names, the doors,
+  the guests, their routes, the solution and the seed that `--level` finds are the same without it.
+- Whenever `--lobby` is given, even if it changes no picture, the command has it straight after the
+  seed. File names don't have it.
 - The solution is printed last, after any answer. Its rooms have the key's names, so new ones can
   turn up out of order. Under a forced or what-if move, each other choice gets its reason: the lobby,
   then rooms by number, then new. Lines over 80 columns wrap at spaces, indented by four. That includes
