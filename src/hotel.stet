@@ -32,6 +32,22 @@ pub fn Diary.mentions(self, picture: Picture) -> Bool {
   @lobby_picture == picture or @steps.any(step => step.picture == picture)
 }
 
+// Each of the two pictures takes the other's place.
+pub fn Picture.swapped(self, one: Picture, other: Picture) -> Picture {
+  if self == one { other } else if self == other { one } else { self }
+}
+
+pub fn Diary.swapped(self, one: Picture, other: Picture) -> Diary {
+  Diary {
+    lobby_picture: @lobby_picture.swapped(one, other),
+    steps: @steps.map(step => Step { ..step, picture: step.picture.swapped(one, other) }),
+  }
+}
+
+pub fn Hotel.swapped(self, one: Picture, other: Picture) -> Hotel {
+  Hotel { rooms: @rooms.map(room => Room { ..room, picture: room.picture.swapped(one, other) }) }
+}
+
 // Returns the rooms that a guest is in on a walk: the lobby, and then one for each door.
 pub fn Hotel.route(self, doors: [Door]) -> List<Size> {
   var route: List<Size> = [lobby], here = lobby

@@ -1,9 +1,10 @@
-// A finished puzzle. The only way to get one is through `Puzzle.of`, which checks it.
+// A finished puzzle. Each one comes from `Puzzle.of`, which checks it, and can then only have its
+// pictures swapped.
 part proofs/puzzle
 
 import random
 import ./guests
-import ./hotel { Diary, Hotel, Room }
+import ./hotel { Diary, Hotel, Picture, Room, lobby }
 import ./rivals { find_rival }
 import ./rules {
   fits_all, has_nothing_spare, has_rival, is_rival, is_same_map, needs_diary, needs_last_step,
@@ -15,7 +16,7 @@ pub type Level = easy | medium | hard
 
 // All that it takes to make the same puzzle again. A level only says how the seed is chosen, which
 // `levels.search` does, so `make` ignores it.
-pub data Recipe { scale: Scale, seed: u32, level: Level? = none }
+pub data Recipe { scale: Scale, seed: u32, lobby: Picture? = none, level: Level? = none }
 
 pub type Puzzle { pub readonly answer: Hotel, pub readonly diaries: List<Diary> }
   // The diaries are true of the answer, and use each of its doors.
@@ -44,13 +45,32 @@ pub fn Puzzle.of(answer: Hotel, diaries: [Diary]) -> Puzzle? {
 
 pub fn Puzzle.clues(self) -> Clues { Clues { room_count: @answer.rooms.size, diaries: @diaries } }
 
+// Hangs the picture in the lobby, and in every room that looks like it. Any room that had the
+// picture already gets the lobby's old one. If it kept its own, it would look like the lobby too,
+// and other maps could fit the diaries.
+fn Puzzle.with_lobby(self, picture: Picture) -> Puzzle {
+  usual = @answer.rooms[lobby].picture
+  Puzzle {
+    answer: @answer.swapped(usual, picture),
+    diaries: @diaries.map(diary => diary.swapped(usual, picture)),
+  }
+}
+
 // It may not read the clock or anything else outside, so the puzzle depends on the recipe alone.
 pub fn make(recipe: Recipe) -> Puzzle uses nothing {
   claim result.answer.rooms.size == recipe.scale.rooms
   claim has_nothing_spare(result.answer, result.diaries)
 
-  var rng = random.new(recipe.seed)
-  secret = wire(recipe.scale, edit rng)
+  usual = usual_puzzle(recipe.scale, recipe.seed)
+  if recipe.lobby is some(picture) { usual.with_lobby(picture) } else { usual }
+}
+
+fn usual_puzzle(scale: Scale, seed: u32) -> Puzzle {
+  claim result.answer.rooms.size == scale.rooms
+  claim has_nothing_spare(result.answer, result.diaries)
+
+  var rng = random.new(seed)
+  secret = wire(scale, edit rng)
   var diaries = guests.gather(secret, edit rng)
   guests.trim(secret, edit diaries)
   spec trimmed = diaries

@@ -1,4 +1,3 @@
-import ./hotel { Picture }
 import ./model
 import ./samples { at_every_size, diaries_of, hotel_of, ring, thinner }
 
@@ -72,6 +71,32 @@ test "at every size, a room's doors differ, at most one loops, and no guest is s
 test "at every size, the diaries are listed shortest first" {
   at_every_size((_, puzzle) => {
     expect puzzle.diaries.map(diary => diary.steps.size).is_sorted()
+  })
+}
+
+fn pictures_with_lobby(picture: Picture) -> List<Picture> {
+  recipe = Recipe { scale: Scale { rooms: 5, pictures: 3 }, seed: 1, lobby: picture }
+  make(recipe).answer.rooms.map(room => room.picture)
+}
+
+test "the chosen picture replaces the lobby's, wherever that hung" {
+  expect pictures_with_lobby(:moon) == [:moon, :tree, :moon, :sun, :tree]
+  expect pictures_with_lobby(:bell) == [:bell, :tree, :bell, :sun, :tree]
+}
+
+test "rooms that had the chosen picture get the lobby's old one" {
+  expect pictures_with_lobby(:sun) == [:sun, :tree, :sun, :moon, :tree]
+  expect pictures_with_lobby(:tree) == [:tree, :moon, :tree, :sun, :moon]
+}
+
+test "at every size, any picture can hang in the lobby, and the puzzle is still sound" {
+  at_every_size((_, usual) => {
+    for picture in Picture.all {
+      puzzle = usual.with_lobby(picture)
+      expect puzzle.answer.rooms[0].picture == picture
+      expect model.fits(puzzle.answer.rooms, puzzle.diaries)
+      expect Puzzle.of(puzzle.answer, puzzle.diaries) == puzzle
+    }
   })
 }
 
