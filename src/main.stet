@@ -2,6 +2,7 @@
 import cli
 import io
 import system
+import ./hotel { Picture }
 import ./key
 import ./levels
 import ./plain_text
@@ -17,14 +18,17 @@ data Options {
   rooms: RoomCount = 5,  // how many rooms, counting the lobby
   // how many pictures: 3 by default, or 2 for 3 rooms
   pictures: PictureCount?,
-  seed: u32?,      // which puzzle to make: a random one by default
-  level: Level?,   // count up from the seed until a puzzle has this level
-  answer: Bool,    // print the answer too
-  solution: Bool,  // show how to solve it, a door at a time
-  out: cli.File?,  // save the sheet, its key and any solution in this folder, as SVG
+  seed: u32?,       // which puzzle to make: a random one by default
+  lobby: Picture?,  // hang this picture in the lobby
+  level: Level?,    // count up from the seed until a puzzle has this level
+  answer: Bool,     // print the answer too
+  solution: Bool,   // show how to solve it, a door at a time
+  out: cli.File?,   // save the sheet, its key and any solution in this folder, as SVG
 } where (pictures else 0) < rooms, "there have to be fewer pictures than rooms"
 
-Options is cli.Cli { level as "--level", out as "-o --out DIR" }
+Options is cli.Cli {
+  lobby as "--lobby PICTURE", level as "--level", out as "-o --out DIR"
+}
 
 // A seed that's chosen at random is short enough to read out.
 const random_seeds = 1_000_000
@@ -33,11 +37,12 @@ fn Options.recipe(self) -> Recipe {
   Recipe {
     scale: Scale { rooms: @rooms, pictures: @pictures else min(3, @rooms - 1) },
     seed: @seed else u32(Random.below(random_seeds)),
+    lobby: @lobby,
     level: @level,
   }
 }
 
-// The files are named for the recipe, so a folder can hold many puzzles.
+// The files are named for the size and the seed, so a folder can hold many puzzles.
 fn save(made: Puzzle, solution: List<Move>?, recipe: Recipe, folder: Path) {
   name = "hotel-{recipe.scale.rooms}-{recipe.scale.pictures}-{recipe.seed}"
   io.make_folders(folder)

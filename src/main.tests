@@ -16,6 +16,9 @@ const seed_6124_solution: Str = embed "../test/expected/seed-6124-solution.txt"
 // What the owner expects of four commands that have --level, with a line of dashes between.
 const by_level: Str = embed "../test/expected/levels.txt"
 
+// The same, for six commands that have --lobby.
+const by_lobby: Str = embed "../test/expected/lobby.txt"
+
 fn with_tool(scene: fn()) { scenarios.run(main, autostart: false, scene) }
 
 fn refusal(message: Str) -> CommandResult {
@@ -96,9 +99,55 @@ test "any other level is refused" with scenarios {
   })
 }
 
+test "--lobby hangs the picture, and the command has it between the seed and any level"
+    with scenarios {
+  with_tool(() => {
+    cases = [
+      ("--seed 1 --lobby bell --answer --out club", "hotel-5-3-1-sheet.svg"),
+      ("--seed 1 --lobby moon", ""),
+      ("--seed 5 --lobby sun --answer", ""),
+      ("--rooms 3 --seed 1 --lobby fish", ""),
+      ("--seed 1 --level easy --lobby tree --answer --solution", ""),
+      (
+        "--lobby moon --rooms 10 --pictures 4 --seed 4294967200 --level medium --solution --out club",
+        "hotel-10-4-4294967207-solution.svg",
+      ),
+    ]
+
+    index = each(0..cases.size)
+    (options, page) = cases[index]
+    result = run_command(options)
+    expect result.exit_code == 0 and result.stdout == by_lobby.split_text("----\n").get(index)
+    expect result.stderr.contains(page)
+  })
+}
+
+test "if the lobby has the picture already, the files differ only in the command" with scenarios {
+  with_tool(() => {
+    usual = run_command("--seed 1 --solution --out plain")
+    expect run_command("--seed 1 --lobby moon --solution --out club").stderr == usual.stderr
+
+    name = "hotel-5-3-1-{each("sheet", "key", "solution")}.svg"
+    plain = read_file("plain/{name}") else panic("the page wasn't saved")
+    expect plain.contains("--seed 1<")
+    expect read_file("club/{name}") == plain.replace("--seed 1<", "--seed 1 --lobby moon<")
+  })
+}
+
+test "--help lists the lobby's pictures, and any other is refused" with scenarios {
+  with_tool(() => {
+    pictures = "one of sun, moon, tree, fish, boat, bell"
+    help = run_command("--help").stdout
+    expect help.lines().any(line => line.contains("--lobby PICTURE") and line.contains(pictures))
+    expect run_command("--seed 1 --lobby {each("cat", "Bell", "1")}")
+      == refusal("--lobby has to be {pictures}")
+  })
+}
+
 test "the last line makes a random puzzle again" with scenarios {
   with_tool(() => {
-    first = run_command(each("", "--rooms 3", "--rooms 7 --pictures 6", "--level hard"))
+    first =
+      run_command(each("", "--rooms 3", "--rooms 7 --pictures 6", "--level hard", "--lobby bell"))
     imprint = first.stdout.lines().last() else panic("nothing was printed")
     expect first.exit_code == 0 and run_command(imprint.trim_prefix("hotel ")) == first
   })

@@ -27,8 +27,10 @@ pub const numbering_tip = "To match the key, call the first new room in the diar
 // Printed on every page, so that a sheet and its key can be matched, or made again.
 pub fn imprint(recipe: Recipe) -> Text {
   scale = recipe.scale
-  command = "hotel --rooms {scale.rooms} --pictures {scale.pictures} --seed {recipe.seed}"
-  if recipe.level is some(level) { "{command} --level {level}" } else { command }
+  var command = "hotel --rooms {scale.rooms} --pictures {scale.pictures} --seed {recipe.seed}"
+  if recipe.lobby is some(picture) { command += " --lobby {picture}" }
+  if recipe.level is some(level) { command += " --level {level}" }
+  command
 }
 
 // Joins names as in "a, b and c".
