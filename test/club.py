@@ -14,9 +14,16 @@ SAMPLES = [(*size, seed) for size in SIZES for seed in (1, 2)] + [
     (10, 2, 926), (10, 2, 244), (10, 2, 740), (10, 3, 703), (4, 2, 27), (10, 2, 6124),
     (10, 6, 342821), (10, 2, 146)]
 
+PICTURES = ["sun", "moon", "tree", "fish", "boat", "bell"]
 
-def command(rooms, pictures, seed):
-    return f"hotel --rooms {rooms} --pictures {pictures} --seed {seed}"
+# One puzzle with each picture in its lobby: it had the moon there, and the sun and the tree in other
+# rooms. The next has all six pictures, and the last has as long a command as any.
+SAMPLES += [(5, 3, 1, f"--lobby {picture}") for picture in PICTURES] + [
+    (10, 6, 1, "--lobby bell"), (10, 4, 4294967207, "--lobby moon --level medium")]
+
+
+def command(rooms, pictures, seed, *options):
+    return " ".join([f"hotel --rooms {rooms} --pictures {pictures} --seed {seed}", *options])
 
 
 def run(line, seconds=None):
@@ -48,16 +55,16 @@ def pages(stem):
     return [f"{stem}.svg"] + [f"{stem}-{number}.svg" for number in range(2, count + 1)]
 
 
-def save(rooms, pictures, seed):
+def save(rooms, pictures, seed, *options):
     """Returns what's printed with the answer and the solution, and the paths of the sheet's pages,
     the key's and the solution's."""
-    text = run(command(rooms, pictures, seed) + " --answer --solution --out club")
+    text = run(command(rooms, pictures, seed, *options) + " --answer --solution --out club")
     name = f"club/hotel-{rooms}-{pictures}-{seed}"
     return text, pages(f"{name}-sheet"), pages(f"{name}-key"), pages(f"{name}-solution")
 
 
 def try_each(puzzles, check):
-    """Calls `check` with each puzzle's rooms, pictures and seed, and names the one that fails."""
+    """Calls `check` with each puzzle's rooms, pictures, seed and any options, and names one that fails."""
     for puzzle in puzzles:
         try:
             check(*puzzle)

@@ -176,8 +176,8 @@ def check_solution_is_full(marks, next_marks):
     assert least_height(marks) + least_height(next_move) + 6 * MM > BODY_HEIGHT
 
 
-def check(rooms, pictures, seed):
-    sheet, key, solution = ([paper.read(path) for path in paths] for paths in save(rooms, pictures, seed)[1:])
+def check(rooms, *rest):
+    sheet, key, solution = ([paper.read(path) for path in paths] for paths in save(rooms, *rest)[1:])
     for page in sheet:
         check_sheet(page)
         check_sheet_sizes(body_of(page))

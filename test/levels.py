@@ -8,7 +8,7 @@ import shutil
 
 import paper
 import pencil
-from club import SIZES, command, printed_answer, printed_diaries, run, try_each
+from club import PICTURES, SIZES, command, printed_answer, printed_diaries, run, try_each
 from sight import take_header_and_footer
 
 
@@ -30,4 +30,4 @@ def check(*puzzle):
         assert save(imprint) == (text, files)
 
 
-try_each([(*size, 0) for size in SIZES], check)
+try_each([(*size, 0) for size in SIZES] + [(5, 3, 0, f"--lobby {picture}") for picture in PICTURES], check)

@@ -225,10 +225,10 @@ def check_solution(pages, printed):
             assert (indent < deeper) == (left < right), "a line has lost its indent"
 
 
-def play(rooms, pictures, seed):
-    printed, sheet, key, solution_pages = save(rooms, pictures, seed)
+def play(rooms, pictures, seed, *options):
+    printed, sheet, key, solution_pages = save(rooms, pictures, seed, *options)
     text, printed_solution = re.split(r"\n(?=Solution \()", printed)
-    imprint = command(rooms, pictures, seed)
+    imprint = command(rooms, pictures, seed, *options)
 
     # The sheet sets the same puzzle as the printed text.
     blank_rooms, guests, words = read_sheet(read_bodies(sheet, f"A puzzle in {rooms} rooms", imprint))
