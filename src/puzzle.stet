@@ -1,14 +1,15 @@
 // A finished puzzle. Each one comes from `Puzzle.of`, which checks it, and can then only have its
 // pictures swapped.
-part proofs/puzzle
+part proofs/puzzle, proofs/swapping
 
 import random
 import ./guests
-import ./hotel { Diary, Hotel, Picture, Room, lobby }
+import ./hotel { Diary, Door, Hotel, Picture, Room, lobby }
 import ./rivals { find_rival }
 import ./rules {
-  fits_all, has_nothing_spare, has_rival, is_rival, is_same_map, needs_diary, needs_last_step,
-  same_map_is_transitive, uses_every_door, without_last_step,
+  fits_all, has_nothing_spare, has_rival, is_renaming, is_rival, is_same_map, is_true, needs_diary,
+  has_same_doors, takes_same_doors, needs_last_step, room_after, same_map_is_transitive, uses_door,
+  uses_every_door, without_last_step,
 }
 import ./wiring { Scale, wire }
 
@@ -45,11 +46,36 @@ pub fn Puzzle.of(answer: Hotel, diaries: [Diary]) -> Puzzle? {
 
 pub fn Puzzle.clues(self) -> Clues { Clues { room_count: @answer.rooms.size, diaries: @diaries } }
 
+// The two have the same doors and walks, and rooms look alike in one just if they do in the other.
+spec fn Puzzle.is_like(self, other: Puzzle) -> Bool {
+  has_same_doors(@answer, other.answer)
+    and @diaries.size == other.diaries.size
+    and (every at, diary in @diaries { takes_same_doors(diary, other.diaries[at]) })
+    and every i, one in @answer.rooms {
+      every j, another in @answer.rooms {
+        (one.picture == another.picture)
+          == (other.answer.rooms[i].picture == other.answer.rooms[j].picture)
+      }
+    }
+}
+
 // Hangs the picture in the lobby, and in every room that looks like it. Any room that had the
 // picture already gets the lobby's old one. If it kept its own, it would look like the lobby too,
 // and other maps could fit the diaries.
 fn Puzzle.with_lobby(self, picture: Picture) -> Puzzle {
+  claim result.is_like(self)
+  claim if has_nothing_spare(@answer, @diaries) { has_nothing_spare(result.answer, result.diaries) }
+  claim result.answer.rooms[0].picture == picture
+
+  // A room that had neither picture keeps its own.
+  claim every at, room in @answer.rooms {
+    if room.picture != picture and room.picture != @answer.rooms[0].picture {
+      result.answer.rooms[at].picture == room.picture
+    }
+  }
+
   usual = @answer.rooms[lobby].picture
+  proof swapping_keeps_puzzle(self, usual, picture)
   Puzzle {
     answer: @answer.swapped(usual, picture),
     diaries: @diaries.map(diary => diary.swapped(usual, picture)),
@@ -60,6 +86,19 @@ fn Puzzle.with_lobby(self, picture: Picture) -> Puzzle {
 pub fn make(recipe: Recipe) -> Puzzle uses nothing {
   claim result.answer.rooms.size == recipe.scale.rooms
   claim has_nothing_spare(result.answer, result.diaries)
+
+  // The lobby has the chosen picture, and every diary starts with it.
+  claim if recipe.lobby is some(picture) {
+    result.answer.rooms[0].picture == picture
+      and every diary in result.diaries { diary.lobby_picture == picture }
+  }
+
+  // Only the pictures differ from the seed's usual puzzle, and only if the lobby's has to.
+  claim result.is_like(usual_puzzle(recipe.scale, recipe.seed))
+  claim if recipe.lobby is none
+      or recipe.lobby == usual_puzzle(recipe.scale, recipe.seed).answer.rooms[0].picture {
+    result == usual_puzzle(recipe.scale, recipe.seed)
+  }
 
   usual = usual_puzzle(recipe.scale, recipe.seed)
   if recipe.lobby is some(picture) { usual.with_lobby(picture) } else { usual }

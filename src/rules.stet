@@ -68,6 +68,18 @@ pub spec fn is_same_map(one: Hotel, other: Hotel) -> Bool {
   any names: List<Size> { is_renaming(one, other, names) }
 }
 
+// Whatever the pictures, each door leads to the same room in both.
+pub spec fn has_same_doors(one: Hotel, other: Hotel) -> Bool {
+  one.rooms.size == other.rooms.size and every at, room in one.rooms {
+    room.red == other.rooms[at].red and room.blue == other.rooms[at].blue
+  }
+}
+
+pub spec fn takes_same_doors(one: Diary, other: Diary) -> Bool {
+  one.steps.size == other.steps.size
+    and every at, step in one.steps { step.door == other.steps[at].door }
+}
+
 // A map that a puzzler could hand in, and be right, though it isn't the answer. Renaming keeps the
 // number of rooms, so a smaller map that fits is always one.
 pub spec fn is_rival(other: Hotel, answer: Hotel, diaries: [Diary]) -> Bool {
