@@ -7,8 +7,8 @@ import ./guests
 import ./hotel { Diary, Door, Hotel, Picture, Room, lobby }
 import ./rivals { find_rival }
 import ./rules {
-  fits_all, has_nothing_spare, has_rival, is_renaming, is_rival, is_same_map, is_true, needs_diary,
-  has_same_doors, takes_same_doors, needs_last_step, room_after, same_map_is_transitive, uses_door,
+  fits_all, has_nothing_spare, has_rival, has_same_doors, is_rival, is_same_map, is_true,
+  needs_diary, needs_last_step, room_after, same_map_is_transitive, takes_same_doors, uses_door,
   uses_every_door, without_last_step,
 }
 import ./wiring { Scale, wire }

@@ -6,19 +6,10 @@ spec fn all_swapped(diaries: [Diary], one: Picture, other: Picture) -> [Diary] {
   diaries.map(diary => diary.swapped(one, other))
 }
 
-proof fn same_doors_same_room(hotel: Hotel, like: Hotel, diary: Diary, copied: Diary, count: Int) {
-  require has_same_doors(hotel, like), takes_same_doors(diary, copied)
-  claim room_after(hotel, diary.steps, count) == room_after(like, copied.steps, count)
-
-  if count > 0 { same_doors_same_room(hotel, like, diary, copied, count - 1) }
-}
-
 proof fn swapping_keeps_route(hotel: Hotel, diary: Diary, one: Picture, other: Picture) {
   claim every count: Int {
     room_after(hotel.swapped(one, other), diary.swapped(one, other).steps, count)
       == room_after(hotel, diary.steps, count)
-  } by {
-    same_doors_same_room(hotel, hotel.swapped(one, other), diary, diary.swapped(one, other), count)
   }
 }
 
@@ -42,11 +33,6 @@ proof fn swapping_keeps_fit(hotel: Hotel, diaries: [Diary], one: Picture, other:
 proof fn swapping_keeps_sameness(answer: Hotel, hotel: Hotel, one: Picture, other: Picture) {
   claim is_same_map(answer.swapped(one, other), hotel.swapped(one, other))
     == is_same_map(answer, hotel)
-
-  prove every names: List<Size> {
-    is_renaming(answer.swapped(one, other), hotel.swapped(one, other), names)
-      == is_renaming(answer, hotel, names)
-  }
 }
 
 proof fn swapping_keeps_rival(answer: Hotel, diaries: [Diary], one: Picture, other: Picture) {
@@ -60,11 +46,6 @@ proof fn swapping_keeps_rival(answer: Hotel, diaries: [Diary], one: Picture, oth
   } by {
     swapping_keeps_fit(rival, diaries, one, other)
     swapping_keeps_sameness(answer, rival, one, other)
-    prove is_rival(
-      rival.swapped(one, other),
-      answer.swapped(one, other),
-      all_swapped(diaries, one, other),
-    )
   }
 }
 
@@ -74,20 +55,17 @@ proof fn swapping_keeps_needs(answer: Hotel, diaries: [Diary], one: Picture, oth
 
   swapped = all_swapped(diaries, one, other)
   prove every at in 0..diaries.size { needs_diary(answer.swapped(one, other), swapped, at) } by {
-    prove needs_diary(answer, diaries, at)
     swapping_keeps_rival(answer, diaries.without(at), one, other)
-    prove all_swapped(diaries.without(at), one, other) == swapped.without(at)
   }
 
   prove every at in 0..diaries.size {
     if diaries[at].steps.size > 0 { needs_last_step(answer.swapped(one, other), swapped, at) }
   } by {
+    // The map that showed a last step to be needed shows it still, once it's swapped too.
     prove needs_last_step(answer, diaries, at)
     shorter = diaries.with_item_at(at, without_last_step(diaries[at]))
     swapping_keeps_rival(answer, shorter, one, other)
     prove without_last_step(diaries[at]).swapped(one, other) == without_last_step(swapped[at])
-    prove all_swapped(shorter, one, other)
-      == swapped.with_item_at(at, without_last_step(swapped[at]))
   }
 }
 
@@ -96,6 +74,7 @@ proof fn swapping_keeps_puzzle(puzzle: Puzzle, one: Picture, other: Picture) {
   spec diaries = all_swapped(puzzle.diaries, one, other)
   claim fits_all(answer, diaries) and uses_every_door(diaries, answer)
   claim every hotel: Hotel { not is_rival(hotel, answer, diaries) } by {
+    // Swapping twice changes nothing, so a rival would come from one that the puzzle already had.
     back = hotel.swapped(one, other)
     prove back.swapped(one, other) == hotel
     swapping_keeps_fit(back, puzzle.diaries, one, other)
@@ -108,7 +87,6 @@ proof fn swapping_keeps_puzzle(puzzle: Puzzle, one: Picture, other: Picture) {
     swapping_keeps_needs(puzzle.answer, puzzle.diaries, one, other)
   }
 
-  swapping_keeps_fit(puzzle.answer, puzzle.diaries, one, other)
   prove every at, diary in puzzle.diaries {
     every room: Int {
       every door: Door {
