@@ -18,6 +18,7 @@ that it can find, and then trims the diaries and last steps that aren't needed.
 
     out/hotel                                    # print a new puzzle of five rooms
     out/hotel --seed 1 --answer                  # the puzzle above, and its answer
+    out/hotel --seed 1 --lobby bell              # the same puzzle, with a bell for each moon
     out/hotel --level easy --solution            # one for beginners, and how to solve it
     out/hotel --rooms 7 --pictures 2 --out club  # a harder one, also saved as SVG in club/
 
@@ -26,6 +27,7 @@ that it can find, and then trims the diaries and last steps that aren't needed.
 | `--rooms N` | 3 to 10, counting the lobby. The default is 5. |
 | `--pictures N` | 2 to 6, and fewer than the rooms. Fewer is harder. The default is 3, or 2 for three rooms. |
 | `--seed N` | Which puzzle to make. The default is a random one. |
+| `--lobby PICTURE` | Hang `sun`, `moon`, `tree`, `fish`, `boat` or `bell` in the lobby, so that every diary starts with it. |
 | `--level easy`, `medium` or `hard` | Count up from the seed, and take the first puzzle of this level. |
 | `--answer` | Print the map and each guest's route too. |
 | `--solution` | Print the level, and how to solve it a door at a time. With `--out`, save that too, as `…-solution.svg`. |
@@ -36,6 +38,11 @@ Each takes as many pages of A4 as it needs, and every page ends with the command
 puzzle again. Printed at full size, the sheet's picture frames are at least 9 mm wide. The key's are
 at least 4 mm, or 8 mm on the real map of seven rooms or more, and its room names are at least 6 points.
 The solution's words are at least 9 points.
+
+`--lobby` keeps the seed's puzzle and its solution. The chosen picture replaces the lobby's old one,
+wherever that hung. If other rooms had the chosen picture already, they get the old one, so that there's
+still just one answer: `--seed 1 --lobby sun` swaps the moons and the suns. File names stay the same, so
+saving a seed with another picture replaces its files.
 
 Most puzzles take a few milliseconds. With ten rooms and two pictures, about one seed in 4,000 takes
 over a second, and the slowest of 60,000 took 12. Rarer ones may take much longer.
@@ -71,11 +78,16 @@ Every puzzle is checked before it's printed, and that check is proved to pass on
 - no map with fewer rooms fits;
 - every door is used in at least one diary.
 
-Two more things are proved of every puzzle that's made, and need no check:
+`--lobby` changes the pictures after that check, and is proved to keep all four true.
+
+More is proved of every puzzle that's made, and needs no check:
 
 - The answer has as many rooms as were asked for.
 - No diary is spare, and nor is any diary's last step. Without it, another map would fit that has no
   more rooms than the answer. Steps in the middle of a diary can be spare, and often are.
+- With `--lobby`, the lobby has the chosen picture, and every diary starts with it. The doors and the
+  guests' routes are those of the seed's usual puzzle, and two rooms look alike just if they did there.
+  If the lobby had the picture already, the puzzle is unchanged.
 
 The claims are on `Puzzle` and `make` in src/puzzle.stet, and src/rules.stet defines their terms.
 The compiler also holds `make` to its seed and options: it can't read a clock, a file or the
@@ -91,6 +103,7 @@ levels.stet:
 - A choice that's said to have a dead end can't be finished as a map that fits. Which steps the dead
   end names is only tested.
 - `--level` gives the ordinary puzzle of the first seed, counting up, whose solution has that level.
+  With `--lobby`, that's the puzzle with the chosen picture.
 
 The code that finds moves and reasons is given the diaries, the number of rooms and the doors drawn so
 far, and never the answer. That it picks the move and the level that the club's rules do, and that
@@ -113,13 +126,16 @@ about how those are printed, drawn or saved.
 - **That the text shows the puzzle that was checked.** It's read back for generated diaries and
   routes, and for the answer at every size. No line is wider than 80 columns.
 - **That a solution has the moves, reasons and level that the club's rules give, in their order and
-  with the key's names.** test/reasons.py compares 438 solutions, word for word, with those of a slow
+  with the key's names.** test/reasons.py compares 446 solutions, word for word, with those of a slow
   model in test/pencil.py. test/solve.py reads the same words back from the saved pages, and checks
   that moves are bold and never split.
 - **That `--level` finds a puzzle, and the command on its pages makes it again,** for every level at
-  every size, in test/levels.py.
+  every size, in test/levels.py. It tries each `--lobby` too, at the default size.
+- **That `--lobby` changes neither the solution nor the seed that `--level` finds.** src/levels.tests
+  tries generated seeds, up to six rooms. test/lobby.py compares the printed puzzle, answer and solution
+  with and without the option, for every picture at every size.
 - **That the sheet and the key show the puzzle too, and the sheet's map is blank.** test/solve.py
-  reads 68 saved sheets, of every size, page by page, by their shapes and where they lie. It solves
+  reads 76 saved sheets, of every size, page by page, by their shapes and where they lie. It solves
   each with its own solver, and compares the names, numbers, diaries and arrows with the key and the
   printed text. It knows the pictures and doors by test/expected/icons.svg, which was checked by eye.
 - **That everything is a quarter of an inch from the paper's edge, and nothing covers a clue or a
