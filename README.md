@@ -100,18 +100,20 @@ levels.stet:
   rejects that choice.
 - Each clash that's found is true, however the map is finished: it would take too many rooms, or the
   named step sees the wrong picture, or the two named steps enter one room and note different pictures.
-- A choice that's said to have a dead end can't be finished as a map that fits. Which steps the dead
-  end names is only tested.
-- `--level` gives the ordinary puzzle of the first seed, counting up, whose solution has that level.
-  With `--lobby`, that's the puzzle with the chosen picture.
+- After a choice that's said to have a dead end, no map can fit the diaries without too many rooms.
+- `--level` counts up to the first seed whose puzzle the program rates at that level, and gives that
+  seed's puzzle, with any `--lobby` picture.
 
-The code that finds moves and reasons is given the diaries, the number of rooms and the doors drawn so
-far, and never the answer. That it picks the move and the level that the club's rules do, and that
-each reason ends up under the right move and room name, is only tested.
+Forced and what-if moves are worked out from the diaries, the number of rooms and the doors drawn so
+far. Only a given move is copied from the answer.
 
-The page breaks are proved too, by the claims on `fill` in src/paging.stet. Each diary, map, walk or
-move that it's given goes on just one page, in order. No page is blank or too full, and a page ends
-only when the next thing won't fit. Measuring what fits, and drawing each page, are only tested.
+It's only tested that the moves and the rating are those of the club's rules, so an `easy` puzzle isn't
+proved to be easy. It's also only tested that every other choice gets its reason, under the right move
+and room name, that the right rooms are marked `(new)`, and that a dead end names the right steps.
+
+The page breaks are proved too, in src/paging.stet. Each diary, map, walk or move goes on just one
+page, in order. No page is blank or too full, and a page ends only when the next thing won't fit.
+Listing what goes on the pages, measuring what fits, and drawing each page are only tested.
 
 The proofs don't say that a puzzle, a solution or a seed is ever found, and they cover nothing else
 about how those are printed, drawn or saved.
@@ -119,8 +121,8 @@ about how those are printed, drawn or saved.
 ## What's only tested
 
 - **That the program always arrives at a puzzle.** If one failed the check, it would stop with an
-  error, and print nothing. test/speed.py times the slowest seed that's known. slow/speeds.py, which
-  is run by hand, times 60,000 puzzles of the hardest sizes.
+  error, and print nothing. slow/speeds.py, which is run by hand, times 60,000 puzzles of the hardest
+  sizes, and test/speed.py times the slowest of them. REVIEWS.md has a slower one.
 - **That a seed keeps its puzzle from one version to the next.** test/seeds.py compares 50 seeds of
   every size with stored digests. A change that touched only rarer puzzles could get past it.
 - **That the text shows the puzzle that was checked.** It's read back for generated diaries and
