@@ -1,5 +1,42 @@
 # Reviews
 
+## 2027-01-09, a second review, at ba86750
+**No bug was found.** This one looked where the review below didn't. That one's four questions are
+still open.
+
+### For the owner to decide
+1. **A browser's usual margins shrink the pages below the promised sizes.** README.md promises them
+   only "at full size". Printed to an A4 PDF by Chromium with its default margins, a page comes out at
+   91%. The first sheet of `--rooms 10 --pictures 2 --seed 54` then has frames of 8.2 mm, not 9. With
+   `--seed 146` at that size, the key has frames of 3.9 mm and room names of 5.8 points, and the
+   solution has words of 8.2. With no margins, a page prints at full size. On US Letter, each page takes
+   two sheets, and the command that matches a sheet to its key lands on the second. Should the pages
+   ask the browser for A4 and no margins, or README.md say how to print them?
+2. **Saving a seed again without `--solution` leaves its old solution, with the old command.** After
+   `--seed 1 --lobby bell --solution --out club` and then `--seed 1 --lobby sun --out club`, the sheet
+   and key end with `--lobby sun`, and the solution with `--lobby bell`. It names no pictures, so it's
+   still right, but it looks like another puzzle's. Decide this with the fourth question below.
+
+### What was tried
+- The ticket's rule that nothing changes without `--lobby`. For 1,500 puzzles of all sizes, with seeds
+  from the whole range, the text and every file matched those of 960cd18, byte for byte. So did those
+  of a `stet release` build. The 21 cases in examples.jsonl and ticket.jsonl gave the expected text and
+  exit codes.
+- Real fonts, where the tests only estimate. On 297 pages measured in Chromium, in Liberation Serif
+  and the wider DejaVu Serif, no words covered others or a frame, or ran into a side margin. Georgia,
+  the pages' first choice, wasn't there to try. A page of a key could still be read in gray.
+- 5,700 keys, searched for arrows that run together on the real map, step numbers that lie on two
+  arrows of one color, and gray arrowheads hidden by numbers. There were none.
+- 600 runs sent an interrupt, a terminate or a kill, about 60 of them in the middle of saving. No page
+  was half written, and no sheet lacked its key or solution. Some left a hidden temporary file, which
+  saving again removed.
+- `--out` with a name that isn't UTF-8, with `..`, and with a pipe, a hard link or a link to the key in
+  a page's place. Standard error closed or full, an empty environment, and seeds such as `010` and `1e3`.
+- Repeated searches for each level at each size. All ended, and `easy` with ten rooms and two pictures
+  was the rarest, as README.md says.
+- 295,000 seeds with ten rooms and two pictures: 20,000 to 70,000, and 255,000 to 500,000. None failed,
+  and the slowest, 319728, took 15 seconds on a busy machine.
+
 ## 2027-01-09, at 9483eef
 **No bug was found.**
 
