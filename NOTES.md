@@ -1,11 +1,7 @@
 # Notes
 
 ## Open questions
-- **What should `--lobby` do if other rooms already have the chosen picture?** The ticket only
-  rehangs the rooms that looked like the lobby. But then two pictures become one, and the diaries
-  usually fit other maps too: with `--seed 1 --lobby sun`, 36 would. That breaks rule 2, and the
-  solution's reasons wouldn't hold either. So for now the two pictures trade places, and those other
-  rooms get the lobby's old picture. Is that what you want?
+None.
 
 ## Rules that must always hold
 1. The diaries are true: each starts in the lobby, and can be walked on the key's map.
