@@ -148,8 +148,18 @@ def six_digits(color):
     return color[1:] if len(color) == 7 else "".join(2 * digit for digit in color[1:])
 
 
+def take_page_setup(root):
+    """Returns what the page asks a browser to print it on. Its style may say nothing else."""
+    styles = root.findall("{*}style")
+    for style in styles:
+        root.remove(style)
+    rule = re.fullmatch(r"@page *\{([^{}]*)\}", "".join(style.text for style in styles))
+    return dict(re.findall(r"([\w-]+): *([^;]*[^; ])", rule[1])) if rule else {}
+
+
 def read(path):
     root = ET.parse(path).getroot()
+    assert take_page_setup(root) == {"size": "A4", "margin": "0"}, "a browser would shrink it or split it"
     assert set(root.attrib) == {"width", "height", "viewBox", "font-family"}, root.attrib
     left, top, width, height = numbers(root.get("viewBox"))
     assert (root.get("width"), root.get("height")) == ("210mm", "297mm"), "it isn't A4"
