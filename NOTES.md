@@ -13,7 +13,8 @@ None.
 6. Taken together, the sheet's pages show every diary once, whole and in order, and none of the
    answer or the solution. The key's pages trace those same diaries.
 7. The same seed and options give the same puzzle and printed text, so I can print its key later.
-8. At every size and seed, no page is drawn smaller than this, as printed on A4:
+8. At every size and seed, a page asks the browser for A4 with no added margins, and so prints on one
+   sheet at full size. Nothing on it is then smaller than this:
    - On the sheet, picture frames are 9 mm wide. The writing and the lines to write on keep their
      proportion to the frames.
    - In the key, room names are 6 points, and picture frames are 4 mm wide. From seven rooms up, the

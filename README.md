@@ -49,6 +49,15 @@ over a second, and the slowest of 60,000 took 12. Rarer ones may take much longe
 
 It exits with 2 for a wrong option, and with 1 if it can't save or print.
 
+## Printing
+
+Open a page in a browser, and print it on A4 without changing any setting. Each page asks for A4 with
+no added margins, so it takes one sheet, at full size. If your browser has kept other settings, choose
+A4, no margins, a scale of 100%, and no headers or footers.
+
+On smaller paper, the pages come out smaller than promised above. That includes US Letter, which is
+shorter than A4: choose "Fit to paper" there, and they print at about 94%.
+
 ## Levels and solutions
 
 A solution draws one door in each move, and says why the door can't lead anywhere else. `Ada#2` is
@@ -147,6 +156,9 @@ about how those are printed, drawn or saved.
   and solutions on saved pages, and checks that the next thing wouldn't have fitted. A page is never
   shrunk past a fixed scale, and the key's sizes are tested at that scale for every number of rooms. A
   diary too long for a page would stop the program, but a guest takes at most 24 steps, and those fit.
+- **That a page prints on one sheet of A4, at full size.** Every page that the scripts read has to ask
+  for that. test/printing.py prints six from Chromium, if it's installed, and measures the PDFs. No other
+  browser is tried, and no printer.
 - That the pictures are shared out evenly, and the other rules for wiring in NOTES.md, on two
   puzzles of every size.
 - That arrows keep clear of other rooms, doors and arrowheads, however many lead to one room.

@@ -15,6 +15,9 @@ const footer_height = 56.0
 // One point of type, as printed.
 pub const point = page_width / 210.0 * 25.4 / 72.0
 
+// Left to itself, a browser adds margins and chooses the paper, and so shrinks or splits the page.
+const page_setup: Html = `<style>@page { size: A4; margin: 0 }</style>`
+
 // A drawing that's never split between pages. It reaches right and down from the origin.
 pub data Block { drawing: Html, width: F64, height: F64 }
 
@@ -75,6 +78,7 @@ fn svg(subtitle: Str, recipe: Recipe, body: Block, numbering: Html, imprint_size
   file: Html = """
     <svg xmlns="http://www.w3.org/2000/svg" width="210mm" height="297mm" viewBox="0 0 {number(page_width)} {number(page_height)}" font-family="Georgia, 'Times New Roman', serif">
     <title>{wording.title}: {subtitle}</title>
+    {page_setup}
     <rect width="100%" height="100%" fill="#fff"/>
     {Html.join(parts)}</svg>
 
