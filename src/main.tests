@@ -232,6 +232,37 @@ test "saving a puzzle again replaces its files" with scenarios {
   })
 }
 
+test "one seed's pages with two pictures lie side by side" with scenarios {
+  with_tool(() => {
+    expect run_command("--seed 1 --lobby bell --solution --out club").exit_code == 0
+    expect run_command("--seed 1 --lobby sun --out club").exit_code == 0
+    for page in ["bell-sheet", "bell-key", "bell-solution", "sun-sheet", "sun-key"] {
+      picture = page.cut('-').0
+      expect read_file("club/hotel-5-3-1-{page}.svg") is some(svg)
+        and svg.contains("--lobby {picture}<")
+    }
+
+    expect read_file("club/hotel-5-3-1-sun-solution.svg") is none
+  })
+}
+
+test "a save that fails partway leaves another picture's pages as they were" with scenarios {
+  with_tool(() => {
+    expect run_command("--seed 2 --lobby bell --out club").stderr
+      == "saved hotel-5-3-2-bell-sheet.svg, hotel-5-3-2-bell-key.svg and hotel-5-3-2-bell-key-2.svg\n"
+
+    names = ["sheet", "key", "key-2"].map(page => "club/hotel-5-3-2-bell-{page}.svg")
+    before = names.map(name => read_file(name))
+    _ = run_command("--seed 1 --out club/hotel-5-3-2-sun-key-2.svg")
+    expect run_command("--seed 2 --lobby sun --out club") == CommandResult {
+      exit_code: 1,
+      stderr: "saved hotel-5-3-2-sun-key.svg\nhotel: \"club/hotel-5-3-2-sun-key-2.svg\": it's a folder\n",
+    }
+
+    expect names.map(name => read_file(name)) == before
+  })
+}
+
 test "no sheet is saved without its key" with scenarios {
   with_tool(() => {
     expect run_command("--seed 2 --out club/hotel-5-3-1-key.svg").exit_code == 0
