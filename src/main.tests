@@ -263,6 +263,40 @@ test "a save that fails partway leaves another picture's pages as they were" wit
   })
 }
 
+// There are few sizes and seeds, so that two orders often differ in just one option.
+data Order { is_larger: Bool, is_next_seed: Bool, lobby: Picture?, level: Level?, solution: Bool }
+
+fn Order.command(self) -> Text {
+  var command =
+    "--rooms {if @is_larger { 5 } else { 4 }} --seed {if @is_next_seed { 2 } else { 1 }}"
+  if @lobby is some(picture) { command += " --lobby {picture}" }
+  if @level is some(level) { command += " --level {level}" }
+  if @solution { command += " --solution" }
+  "{command} --out club"
+}
+
+type Orders = List<Order> where it.size <= 5
+
+test "whatever is saved in one folder, a page is replaced only by one of the same puzzle" (
+  orders: Orders,
+) with scenarios {
+  with_tool(() => {
+    var puzzles = Map<Text, Text>(), pages = Map<Text, Text>()
+    for order in orders {
+      result = run_command(order.command())
+      expect result.exit_code == 0
+
+      printed = result.stdout.cut_text("\nhotel --").0
+      for name in result.stderr.replace(",", "").words().filter(word => word.ends_with(".svg")) {
+        expect puzzles.get_or_insert(name, printed) == printed
+        pages[name] = read_file("club/{name}") else panic("the page wasn't saved")
+      }
+
+      for name, page in pages { expect read_file("club/{name}") == page }
+    }
+  })
+}
+
 test "no sheet is saved without its key" with scenarios {
   with_tool(() => {
     expect run_command("--seed 2 --out club/hotel-5-3-1-key.svg").exit_code == 0
