@@ -26,6 +26,7 @@ None.
 11. In a puzzle made with `--lobby`, the lobby has the picture that I chose, and every diary starts
     with it.
 12. The command on a page makes that page again, with the same pictures.
+13. Saving a puzzle never replaces a page that has other pictures, and never deletes a file.
 
 ## How we solve
 Start with only the lobby drawn. Follow each diary along the drawn doors. Its guest *waits* at the
@@ -63,7 +64,7 @@ A puzzle is `hard` if any move is given, else `medium` if any is a what-if, else
   lobby's old one, and the old one in any room that had the chosen one. The rooms' names, the doors,
   the guests, their routes, the solution and the seed that `--level` finds are the same without it.
 - Whenever `--lobby` is given, even if it changes no picture, the command has it straight after the
-  seed. File names don't have it.
+  seed, and so does each file's name.
 - The solution is printed last, after any answer. Its rooms have the key's names, so new ones can
   turn up out of order. Under a forced or what-if move, each other choice gets its reason: the lobby,
   then rooms by number, then new. Lines over 80 columns wrap at spaces, indented by four. That includes

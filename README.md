@@ -41,8 +41,9 @@ The solution's words are at least 9 points.
 
 `--lobby` keeps the seed's puzzle and its solution. The chosen picture replaces the lobby's old one,
 wherever that hung. If other rooms had the chosen picture already, they get the old one, so that there's
-still just one answer: `--seed 1 --lobby sun` swaps the moons and the suns. File names stay the same, so
-saving a seed with another picture replaces its files.
+still just one answer: `--seed 1 --lobby sun` swaps the moons and the suns. With `--lobby`, each file's
+name has the picture after the seed, as in `hotel-5-3-1-bell-sheet.svg`, so one folder can hold a seed with
+several pictures. Nothing is ever deleted: saving again without `--solution` leaves the earlier solution.
 
 Most puzzles take a few milliseconds. With ten rooms and two pictures, about one seed in 4,000 takes
 over a second, and the slowest of 60,000 took 12. Rarer ones may take much longer.
@@ -162,5 +163,7 @@ about how those are printed, drawn or saved.
 - That the pictures are shared out evenly, and the other rules for wiring in NOTES.md, on two
   puzzles of every size.
 - That arrows keep clear of other rooms, doors and arrowheads, however many lead to one room.
+- **That saving never replaces a page that has other pictures.** src/main.tests saves generated runs of
+  puzzles in one folder.
 - The handling of options and files, including the order that pages are saved in, and what happens
   when one can't be.

@@ -42,9 +42,10 @@ fn Options.recipe(self) -> Recipe {
   }
 }
 
-// The files are named for the size and the seed, so a folder can hold many puzzles.
+// The files are named for all that decides the puzzle, so a folder can hold many.
 fn save(made: Puzzle, solution: List<Move>?, recipe: Recipe, folder: Path) {
-  name = "hotel-{recipe.scale.rooms}-{recipe.scale.pictures}-{recipe.seed}"
+  var name = "hotel-{recipe.scale.rooms}-{recipe.scale.pictures}-{recipe.seed}"
+  if recipe.lobby is some(picture) { name += "-{picture}" }
   io.make_folders(folder)
   var keys = List<Text>(), solutions = List<Text>(), sheets = List<Text>()
 

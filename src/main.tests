@@ -16,7 +16,7 @@ const seed_6124_solution: Str = embed "../test/expected/seed-6124-solution.txt"
 // What the owner expects of four commands that have --level, with a line of dashes between.
 const by_level: Str = embed "../test/expected/levels.txt"
 
-// The same, for six commands that have --lobby.
+// The same, for eight commands that have --lobby.
 const by_lobby: Str = embed "../test/expected/lobby.txt"
 
 fn with_tool(scene: fn()) { scenarios.run(main, autostart: false, scene) }
@@ -103,15 +103,17 @@ test "--lobby hangs the picture, and the command has it between the seed and any
     with scenarios {
   with_tool(() => {
     cases = [
-      ("--seed 1 --lobby bell --answer --out club", "hotel-5-3-1-sheet.svg"),
+      ("--seed 1 --lobby bell --answer --out club", "hotel-5-3-1-bell-sheet.svg"),
       ("--seed 1 --lobby moon", ""),
       ("--seed 5 --lobby sun --answer", ""),
       ("--rooms 3 --seed 1 --lobby fish", ""),
       ("--seed 1 --level easy --lobby tree --answer --solution", ""),
       (
         "--lobby moon --rooms 10 --pictures 4 --seed 4294967200 --level medium --solution --out club",
-        "hotel-10-4-4294967207-solution.svg",
+        "hotel-10-4-4294967207-moon-solution.svg",
       ),
+      ("--seed 1 --lobby sun --answer --solution --out club", "hotel-5-3-1-sun-solution.svg"),
+      ("--seed 2 --lobby bell --out club", "hotel-5-3-2-bell-key-2.svg"),
     ]
 
     index = each(0..cases.size)
@@ -122,15 +124,28 @@ test "--lobby hangs the picture, and the command has it between the seed and any
   })
 }
 
-test "if the lobby has the picture already, the files differ only in the command" with scenarios {
+test "if the lobby has the picture already, the files differ only in name and command"
+    with scenarios {
   with_tool(() => {
     usual = run_command("--seed 1 --solution --out plain")
-    expect run_command("--seed 1 --lobby moon --solution --out club").stderr == usual.stderr
+    expect run_command("--seed 1 --lobby moon --solution --out club").stderr
+      == usual.stderr.replace("5-3-1-", "5-3-1-moon-")
 
-    name = "hotel-5-3-1-{each("sheet", "key", "solution")}.svg"
-    plain = read_file("plain/{name}") else panic("the page wasn't saved")
+    page = each("sheet", "key", "solution")
+    plain = read_file("plain/hotel-5-3-1-{page}.svg") else panic("the page wasn't saved")
     expect plain.contains("--seed 1<")
-    expect read_file("club/{name}") == plain.replace("--seed 1<", "--seed 1 --lobby moon<")
+    expect read_file("club/hotel-5-3-1-moon-{page}.svg")
+      == plain.replace("--seed 1<", "--seed 1 --lobby moon<")
+  })
+}
+
+test "--lobby has no use for the names without a picture" with scenarios {
+  with_tool(() => {
+    _ = run_command("--seed 2 --out club/hotel-5-3-1-key.svg")
+    expect run_command("--seed 1 --lobby moon --out club") == CommandResult {
+      stdout: by_lobby.split_text("----\n").get(1) else panic("the puzzle is missing"),
+      stderr: "saved hotel-5-3-1-moon-sheet.svg and hotel-5-3-1-moon-key.svg\n",
+    }
   })
 }
 

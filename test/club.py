@@ -59,7 +59,8 @@ def save(rooms, pictures, seed, *options):
     """Returns what's printed with the answer and the solution, and the paths of the sheet's pages,
     the key's and the solution's."""
     text = run(command(rooms, pictures, seed, *options) + " --answer --solution --out club")
-    name = f"club/hotel-{rooms}-{pictures}-{seed}"
+    lobby = re.findall(r"--lobby (\w+)", " ".join(options))
+    name = "-".join([f"club/hotel-{rooms}-{pictures}-{seed}", *lobby])
     return text, pages(f"{name}-sheet"), pages(f"{name}-key"), pages(f"{name}-solution")
 
 

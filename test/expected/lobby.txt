@@ -290,3 +290,95 @@ Edith#8: 109 -blue-> 105, forced
 Femi#3: 108 -blue-> Lobby, forced
   not 109: Femi#4 sees the wrong picture
   not new: too many rooms
+----
+Map the Endless Hotel
+
+The hotel seems to go on forever, but it has just 5 rooms, counting the lobby.
+Every room has one picture, a red door and a blue door. Rooms can have the same
+picture. Doors are one-way, and may lead to any room, even back into the same
+one. Each guest set out from the lobby, and noted every door and picture. Only
+one map fits their diaries. Draw it!
+
+Ada      sun -red-> tree -red-> sun -blue-> moon
+Basil    sun -red-> tree -blue-> moon -red-> tree -blue-> moon -blue-> tree
+             -blue-> moon -blue-> tree -red-> tree -red-> tree
+Cleo     sun -blue-> tree -blue-> moon -red-> tree -blue-> moon -red-> tree
+             -red-> sun -red-> sun -blue-> tree -red-> tree
+
+Room   Picture  Red door to  Blue door to
+Lobby  _____    _____        _____
+101    _____    _____        _____
+102    _____    _____        _____
+103    _____    _____        _____
+104    _____    _____        _____
+
+To match the key, call the first new room in the diaries 101, and so on.
+
+hotel --rooms 5 --pictures 3 --seed 1 --lobby sun
+
+Answer
+
+Room   Picture  Red door to  Blue door to
+Lobby  sun      101          104
+101    tree     102          103
+102    sun      Lobby        103
+103    moon     101          104
+104    tree     104          103
+
+Ada      Lobby 101 102 103
+Basil    Lobby 101 103 101 103 104 103 104 104 104
+Cleo     Lobby 104 103 101 103 101 102 Lobby 104 104
+
+Solution (medium)
+
+Ada#3 is Ada's third step. Two steps disagree if they must enter the same room,
+but show different pictures. For a dead end, pencil in the choice and the forced
+moves listed: no choice is then left for that step. A given move is a hint.
+
+Ada#1: Lobby -red-> 101 (new), forced
+Ada#2: 101 -red-> 102 (new), forced
+  not Lobby: Ada#3 and Cleo#1 disagree
+Ada#3: 102 -blue-> 103 (new), forced
+Basil#2: 101 -blue-> 103, what-if
+  not new: dead end at Basil#5 after Basil#3
+Basil#3: 103 -red-> 101, what-if
+  not new: dead end at Cleo#1 after Basil#4, Basil#5
+Basil#5: 103 -blue-> 104 (new), forced
+  not 101: Basil#8 sees the wrong picture
+Basil#6: 104 -blue-> 103, forced
+  not new: too many rooms
+Basil#8: 104 -red-> 104, forced
+  not 101: Basil#9 sees the wrong picture
+  not new: too many rooms
+Cleo#1: Lobby -blue-> 104, what-if
+  not 101: dead end at Cleo#7
+  not new: too many rooms
+Cleo#7: 102 -red-> Lobby, forced
+  not 102: Cleo#8 sees the wrong picture
+  not new: too many rooms
+----
+Map the Endless Hotel
+
+The hotel seems to go on forever, but it has just 5 rooms, counting the lobby.
+Every room has one picture, a red door and a blue door. Rooms can have the same
+picture. Doors are one-way, and may lead to any room, even back into the same
+one. Each guest set out from the lobby, and noted every door and picture. Only
+one map fits their diaries. Draw it!
+
+Ada      bell -red-> moon -red-> boat -blue-> moon -red-> boat
+Basil    bell -red-> moon -red-> boat -red-> moon -red-> moon
+Cleo     bell -red-> moon -red-> boat -red-> moon -blue-> boat -red-> bell
+Dev      bell -red-> moon -blue-> boat -blue-> moon -red-> moon -red-> boat
+Edith    bell -red-> moon -red-> boat -blue-> moon -blue-> boat -red-> bell
+              -blue-> bell
+
+Room   Picture  Red door to  Blue door to
+Lobby  _____    _____        _____
+101    _____    _____        _____
+102    _____    _____        _____
+103    _____    _____        _____
+104    _____    _____        _____
+
+To match the key, call the first new room in the diaries 101, and so on.
+
+hotel --rooms 5 --pictures 3 --seed 2 --lobby bell
