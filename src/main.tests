@@ -278,6 +278,30 @@ test "a save that fails partway leaves another picture's pages as they were" wit
   })
 }
 
+// Earlier versions left the picture out of the name. Seed 1 has the moon in its lobby.
+test "a page with a chosen lobby, under a name without it, is kept if its pictures differ"
+    with scenarios {
+  with_tool(() => {
+    (picture, page) = (each(Picture.all), each("key", "solution", "sheet"))
+    _ = run_command("--seed 1 --lobby {picture} --solution --out earlier")
+    earlier = read_file("earlier/hotel-5-3-1-{picture}-{page}.svg") else panic("it wasn't saved")
+    name = "hotel-5-3-1-{page}.svg"
+    write_file("club/{name}", earlier)
+
+    result = run_command("--seed 1 --solution --out club")
+    if picture == :moon {
+      expect result.exit_code == 0
+      expect read_file("club/{name}") == earlier.replace(" --lobby moon", "")
+    } else {
+      expect read_file("club/{name}") == earlier
+      expect result.exit_code == 1 and result.stdout == ""
+      expect result.stderr.ends_with(
+        "hotel: {name} was saved with --lobby {picture}; move it or rename it first\n"
+      )
+    }
+  })
+}
+
 // There are few sizes and seeds, so that two orders often differ in just one option.
 data Order { is_larger: Bool, is_next_seed: Bool, lobby: Picture?, level: Level?, solution: Bool }
 
