@@ -1,7 +1,10 @@
 # Notes
 
 ## Open questions
-None.
+- **What should happen to pages that were saved with `--lobby` before names had the picture?** Such a
+  `hotel-5-3-1-key.svg` may have bells, and `--seed 1` without `--lobby` wants that name. Replacing it
+  would break rule 13. So for now that page counts as one that can't be saved, and you're asked to move
+  it or rename it. Would you rather have it replaced, or renamed for you?
 
 ## Rules that must always hold
 1. The diaries are true: each starts in the lobby, and can be walked on the key's map.
@@ -95,5 +98,7 @@ A puzzle is `hard` if any move is given, else `medium` if any is a what-if, else
 - `--out` makes its folder, and replaces files of the same name. It saves all of the key's pages,
   then the solution's if `--solution` is given, then the sheet's, and only then prints the puzzle.
   Standard error names every file that was saved.
+- A page can't be saved over one whose command has `--lobby` with another picture than this puzzle's
+  lobby has.
 - If a page can't be saved, it's named on standard error, no more are saved, no puzzle is printed,
   and the exit code is 1. The pages that were saved before it stay, and are named too.

@@ -44,6 +44,8 @@ wherever that hung. If other rooms had the chosen picture already, they get the 
 still just one answer: `--seed 1 --lobby sun` swaps the moons and the suns. With `--lobby`, each file's
 name has the picture after the seed, as in `hotel-5-3-1-bell-sheet.svg`, so one folder can hold a seed with
 several pictures. Nothing is ever deleted: saving again without `--solution` leaves the earlier solution.
+Earlier versions left the picture out of the name. If such a page has other pictures and is in the way,
+the program names it, and stops with exit code 1. Move it or rename it, and save again.
 
 Most puzzles take a few milliseconds. With ten rooms and two pictures, about one seed in 4,000 takes
 over a second, and the slowest of 60,000 took 12. Rarer ones may take much longer.
@@ -164,6 +166,6 @@ about how those are printed, drawn or saved.
   puzzles of every size.
 - That arrows keep clear of other rooms, doors and arrowheads, however many lead to one room.
 - **That saving never replaces a page that has other pictures.** src/main.tests saves generated runs of
-  puzzles in one folder.
+  puzzles in one folder, and tries each picture under its old name.
 - The handling of options and files, including the order that pages are saved in, and what happens
   when one can't be.

@@ -1,5 +1,6 @@
 // hotel: makes a mapping puzzle, and prints it or saves it as pictures.
 import cli
+import error
 import io
 import system
 import ./hotel { Picture }
@@ -47,16 +48,23 @@ fn save(made: Puzzle, solution: List<Move>?, recipe: Recipe, folder: Path) {
   var name = "hotel-{recipe.scale.rooms}-{recipe.scale.pictures}-{recipe.seed}"
   if recipe.lobby is some(picture) { name += "-{picture}" }
   io.make_folders(folder)
+  lobby = made.answer.rooms[hotel.lobby].picture
   var keys = List<Text>(), solutions = List<Text>(), sheets = List<Text>()
 
   // The sheet comes last, so that a failure can't leave one that nobody can mark.
   {
-    save_pages(key.svgs(made, recipe), folder, "{name}-key", edit keys)
+    save_pages(key.svgs(made, recipe), folder, "{name}-key", lobby, edit keys)
     if solution is some(moves) {
-      save_pages(solution_pages.svgs(moves, recipe), folder, "{name}-solution", edit solutions)
+      save_pages(
+        solution_pages.svgs(moves, recipe),
+        folder,
+        "{name}-solution",
+        lobby,
+        edit solutions,
+      )
     }
 
-    save_pages(sheet.svgs(made.clues(), recipe), folder, "{name}-sheet", edit sheets)
+    save_pages(sheet.svgs(made.clues(), recipe), folder, "{name}-sheet", lobby, edit sheets)
   } catch e {
     log_saved(sheets + keys + solutions)
     fail e
@@ -72,12 +80,25 @@ fn log_saved(names: [Text]) {
 }
 
 // Adds each file's name to `saved`, once it's saved.
-fn save_pages(pages: [Text], folder: Path, stem: Str, edit saved: List<Text>) {
+fn save_pages(pages: [Text], folder: Path, stem: Str, lobby: Picture, edit saved: List<Text>) {
   for index, svg in pages {
     name = if index == 0 { "{stem}.svg" } else { "{stem}-{index + 1}.svg" }
-    io.save("{folder}/{name}", svg)
+    path: Path = "{folder}/{name}"
+    if chosen_lobby(path) is some(other) and other != lobby {
+      fail error.other("{name} was saved with --lobby {other}; move it or rename it first")
+    }
+
+    io.save(path, svg)
     saved.push(name)
   }
+}
+
+// The --lobby in the command of the page that's there now. Earlier versions left it out of the
+// file's name, so a page with other pictures may have this puzzle's name.
+fn chosen_lobby(path: Path) -> Picture? {
+  if io.stat(path)?.kind != :file { return none }
+  page = io.read(path)
+  Picture.all.first_where(picture => page.contains(" --lobby {picture}"))
 }
 
 fn main() -> u8 {

@@ -296,7 +296,7 @@ test "a page with a chosen lobby, under a name without it, is kept if its pictur
       expect read_file("club/{name}") == earlier
       expect result.exit_code == 1 and result.stdout == ""
       expect result.stderr.ends_with(
-        "hotel: {name} was saved with --lobby {picture}; move it or rename it first\n"
+        "hotel: \"{name}\" was saved with --lobby {picture}; move it or rename it first\n"
       )
     }
   })
