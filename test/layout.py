@@ -7,12 +7,11 @@ from itertools import combinations, pairwise, takewhile
 
 import paper
 from club import SAMPLES, save, try_each
-from paper import MM, Box, only
+from paper import MM, POINT, Box, only
 from sight import lines_of, take_header_and_footer
 
 # The room on a page between the header and the footer.
 BODY_HEIGHT = 253.5 * MM
-POINT = 25.4 / 72 * MM
 
 
 def check_margins(page):

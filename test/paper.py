@@ -17,6 +17,7 @@ GRAY = "#b9b2a6"
 
 # Every page is measured in the same units, with this many to a millimeter.
 MM = 848 / 210
+POINT = 25.4 / 72 * MM
 
 Shape = namedtuple("Shape", "tag look words x y scale is_bold")
 
