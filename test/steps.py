@@ -1,18 +1,18 @@
 #!/usr/bin/env python3
-"""Checks that the step numbers in the key can be read."""
-import re
-
+"""Checks that nothing written in the key, such as a step's number, is under 4 points."""
 import paper
-from club import save, try_each
+from club import SAMPLES, SIZES, save, try_each
 from paper import POINT, only
+
+# The largest maps are shrunk the most, so more of those are tried.
+LARGE = [(rooms, pictures, seed) for rooms, pictures in SIZES if rooms >= 9 for seed in range(3, 30)]
 
 
 def check(*puzzle):
     for path in save(*puzzle)[2]:
         for text in only(paper.read(path).marks, "text"):
             points = paper.font_size(text) / POINT
-            if re.fullmatch(r"[\d,]+", text.value):
-                assert points >= 4, f"{text.value} prints at {points:.1f} points"
+            assert points >= 4, f"{text.value} prints at {points:.1f} points"
 
 
-try_each([(9, 3, 908065), (10, 2, 133)], check)
+try_each(LARGE + SAMPLES + [(9, 3, 908065), (10, 2, 133)], check)
