@@ -21,7 +21,7 @@
    - On the sheet, picture frames are 9 mm wide. The writing and the lines to write on keep their
      proportion to the frames.
    - In the key, room names are 6 points, and picture frames are 4 mm wide. From seven rooms up, the
-     real map's frames are 8 mm wide.
+     real map's frames are 8 mm wide. Every step's number is shown, at 4 points.
    - On the solution's pages, every word is at least 9 points, including the command.
 9. A solution draws every door once, as the key has it. Every reason that it gives is true, and
    follows from the puzzle and the earlier moves alone.
@@ -77,7 +77,11 @@ A puzzle is `hard` if any move is given, else `medium` if any is a what-if, else
   diaries first enter them, and stand in the same places on the sheet and the key.
 - Doors are marked R and B, so that a black-and-white copy can be solved.
 - In the key, step numbers are drawn smaller where they'd otherwise hide a door, a picture, other
-  numbers or the head of an arrow that the guest took.
+  numbers or the head of an arrow that the guest took. If they'd then print under 4 points on their
+  page, they go in a note on that walk's map, such as "102's red door, steps 2,3,4". It has the door's
+  color, is written at 6 points, and stands as near its arrow as there's space. It covers an arrow's
+  line only if there's no other space, and covers nothing else. A door gets a note for each eight of its
+  steps. Notes never move a walk or a page break.
 - In the key, a room that four or more doors lead to has smaller doors and arrowheads. The corners
   of neighboring ones can touch, but never hide a door's letter.
 - Guests after the sixteenth are called Guest 17, and so on.

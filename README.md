@@ -37,7 +37,8 @@ The sheet has the diaries and a blank map. The key has the real map, and each di
 Each takes as many pages of A4 as it needs, and every page ends with the command that makes the same
 puzzle again. Printed at full size, the sheet's picture frames are at least 9 mm wide. The key's are
 at least 4 mm, or 8 mm on the real map of seven rooms or more, and its room names are at least 6 points.
-The solution's words are at least 9 points.
+Its step numbers are at least 4 points, and any that won't fit on their arrow go in a note on that walk's
+map, which names the door. The solution's words are at least 9 points.
 
 `--lobby` keeps the seed's puzzle and its solution. The chosen picture replaces the lobby's old one,
 wherever that hung. If other rooms had the chosen picture already, they get the old one, so that there's
@@ -140,7 +141,7 @@ about how those are printed, drawn or saved.
 - **That the text shows the puzzle that was checked.** It's read back for generated diaries and
   routes, and for the answer at every size. No line is wider than 80 columns.
 - **That a solution has the moves, reasons and level that the club's rules give, in their order and
-  with the key's names.** test/reasons.py compares 446 solutions, word for word, with those of a slow
+  with the key's names.** test/reasons.py compares 451 solutions, word for word, with those of a slow
   model in test/pencil.py. test/solve.py reads the same words back from the saved pages, and checks
   that moves are bold and never split.
 - **That `--level` finds a puzzle, and the command on its pages makes it again,** for every level at
@@ -149,7 +150,7 @@ about how those are printed, drawn or saved.
   tries generated seeds, up to six rooms. test/lobby.py compares the printed puzzle, answer and solution
   with and without the option, for every picture at every size.
 - **That the sheet and the key show the puzzle too, and the sheet's map is blank.** test/solve.py
-  reads 76 saved sheets, of every size, page by page, by their shapes and where they lie. It solves
+  reads 81 saved sheets, of every size, page by page, by their shapes and where they lie. It solves
   each with its own solver, and compares the names, numbers, diaries and arrows with the key and the
   printed text. It knows the pictures and doors by test/expected/icons.svg, which was checked by eye.
 - **That everything is a quarter of an inch from the paper's edge, and nothing covers a clue or a
@@ -159,6 +160,10 @@ about how those are printed, drawn or saved.
   and solutions on saved pages, and checks that the next thing wouldn't have fitted. A page is never
   shrunk past a fixed scale, and the key's sizes are tested at that scale for every number of rooms. A
   diary too long for a page would stop the program, but a guest takes at most 24 steps, and those fit.
+- **That every step's number is in the key, at 4 points or more.** test/steps.py measures 351 keys, and
+  test/solve.py reads each step's door back from its arrow or its note. A note that found no space would
+  stop the program, so src/trace.tests draws generated 24-step walks, and checks that their maps have
+  space for notes on eight doors. The worst of 400,000 such walks needed them on four.
 - **That a page prints on one sheet of A4, at full size.** Every page that the scripts read has to ask
   for that. test/printing.py prints six from Chromium, if it's installed, and measures the PDFs. No other
   browser is tried, and no printer.

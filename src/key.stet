@@ -32,8 +32,11 @@ const least_name_size = 6.05 * page.point
 pub fn svgs(made: Puzzle, recipe: Recipe) -> List<Text> {
   all_arrows = arrows.lay_out(made.answer)
   var panels: List<Block> = [map_panel(made.answer, all_arrows)]
+
+  // Whether a step's number can be read depends on how far its page is shrunk.
+  scales = page.scales(panels + made.diaries.map(blank_panel), in_rows, least_scale)
   for index, diary in made.diaries {
-    panels.push(diary_panel(guest_name(index), diary, made.answer, all_arrows))
+    panels.push(diary_panel(guest_name(index), diary, made.answer, all_arrows, scales[index + 1]))
   }
 
   page.svgs("The key", recipe, panels, in_rows, least_scale)
@@ -78,8 +81,22 @@ fn map_panel(answer: Hotel, all_arrows: [Arrow]) -> Block {
   Block { drawing: Html.join(parts), width, height: below + 50.0 }
 }
 
-fn diary_panel(guest: Str, diary: Diary, answer: Hotel, all_arrows: [Arrow]) -> Block {
+// The space that a diary's panel takes.
+fn blank_panel(diary: Diary) -> Block {
+  (steps_per_line, strip_scale) = strip_layout(diary.steps.size)
+  height = heading_height + panel_width + strip_scale * strip.height(diary, steps_per_line) + 6.0
+  Block { drawing: "", width: panel_width, height }
+}
+
+fn diary_panel(
+  guest: Str,
+  diary: Diary,
+  answer: Hotel,
+  all_arrows: [Arrow],
+  page_scale: F64,
+) -> Block {
   rooms = legible_ring(answer, panel_width)
+  point = page.point / (page_scale * map_scale(rooms, panel_width))
   route = answer.route(diary.doors())
   (steps_per_line, strip_scale) = strip_layout(diary.steps.size)
   solved = strip.draw(diary, steps_per_line, steps => label(room_name(route[steps]), caption_size))
@@ -90,12 +107,11 @@ fn diary_panel(guest: Str, diary: Diary, answer: Hotel, all_arrows: [Arrow]) -> 
 
   parts = [
     heading("{guest}'s walk"),
-    fitted(rooms, trace.draw(answer, all_arrows, diary, rooms), panel_width),
+    fitted(rooms, trace.draw(answer, all_arrows, diary, rooms, point), panel_width),
     at(corner, solved, scale: strip_scale),
   ]
 
-  height = corner.y + strip_scale * strip.height(diary, steps_per_line) + 6.0
-  Block { drawing: Html.join(parts), width: panel_width, height }
+  Block { ..blank_panel(diary), drawing: Html.join(parts) }
 }
 
 // Returns the steps on each line of a diary, and its scale. Over 12 steps, it's packed tighter,

@@ -42,7 +42,7 @@ test "the longest walk fits on a page by itself" {
   recipe = Recipe { scale: Scale { rooms: 10, pictures: 2 }, seed: 1 }
   answer = puzzle.make(recipe).answer
   diary = answer.diary(List.filled(longest_diary, Door.red))
-  panel = diary_panel("Ada", diary, answer, arrows.lay_out(answer))
+  panel = diary_panel("Ada", diary, answer, arrows.lay_out(answer), least_scale)
   expect page.svgs("", recipe, [panel], in_rows, least_scale).size == 1
 }
 
@@ -55,4 +55,15 @@ test "walks of up to 14 steps go four to a page" {
   recipe = Recipe { scale: Scale { rooms: 10, pictures: 2 }, seed: 146 }
   counts = svgs(puzzle.make(recipe), recipe).map(file => file.count(`class="panel"`))
   expect "{counts}" == "[1, 4, 4, 4]"
+}
+
+test "numbers stay on their arrow if they're 4 points on the page that they're on" {
+  recipe = Recipe { scale: Scale { rooms: 9, pictures: 2 }, seed: 254 }
+  made = puzzle.make(recipe)
+  expect not svgs(made, recipe).join("").contains(`class="note"`)
+
+  // Some print at 4.1 points, so on a page that was shrunk further they'd go in a note.
+  all_arrows = arrows.lay_out(made.answer)
+  shrunk = made.diaries.map(diary => diary_panel("", diary, made.answer, all_arrows, least_scale))
+  expect shrunk.any(panel => panel.drawing.text().contains(`class="note"`))
 }

@@ -6,7 +6,7 @@ import server/scenarios {
 // This puzzle was solved by hand. If it changes, clubs can't print keys for the sheets they have.
 const seed_1: Str = embed "../test/expected/seed-1.txt"
 
-// What four large puzzles printed when each was saved as one page, with a line of dashes between.
+// What seven large puzzles have always printed, with a line of dashes between.
 const large: Str = embed "../test/expected/large.txt"
 
 // The owner wrote out these solutions. The second has hints, and a guest with a number for a name.
@@ -226,6 +226,9 @@ test "large puzzles print what they always have, and take more pages" with scena
       ("--rooms 10 --pictures 2 --seed 146", "hotel-10-2-146-key-2.svg"),
       ("--rooms 10 --pictures 2 --seed 6124", "hotel-10-2-6124-sheet-2.svg"),
       ("--rooms 10 --pictures 6 --seed 342821 --answer", "hotel-10-6-342821-key-2.svg"),
+      ("--rooms 10 --pictures 2 --seed 54", "hotel-10-2-54-sheet.svg"),
+      ("--rooms 9 --pictures 3 --seed 908065 --answer", "hotel-9-3-908065-key-3.svg"),
+      ("--rooms 10 --pictures 2 --seed 133 --answer", "hotel-10-2-133-key-2.svg"),
     ]
 
     index = each(0..cases.size)

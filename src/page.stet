@@ -2,7 +2,7 @@
 import markup
 import vectors { vec2 }
 import ./art { at, label, number }
-import ./paging
+import ./paging { Span }
 import ./puzzle { Recipe }
 import ./wording
 
@@ -31,11 +31,23 @@ pub fn svgs(
   least_scale: F64,
   imprint_size: F64 = 12.0,
 ) -> List<Text> {
-  spans = paging.fill(blocks, together => scale_to_fit(arrange(together)) >= least_scale)
+  spans = page_spans(blocks, arrange, least_scale)
   List.filled_by(spans.size, index => {
     body = arrange(blocks[spans[index].start..spans[index].end])
     svg(subtitle, recipe, body, page_number(index + 1, spans.size), imprint_size)
   })
+}
+
+// Returns the scale that `svgs` draws each block at, which is that of its page.
+pub fn scales(blocks: [Block], arrange: fn([Block]) -> Block, least_scale: F64) -> List<F64> {
+  page_spans(blocks, arrange, least_scale).flat_map(span => {
+    together = blocks[span.start..span.end]
+    List.filled(together.size, scale_to_fit(arrange(together)))
+  })
+}
+
+fn page_spans(blocks: [Block], arrange: fn([Block]) -> Block, least_scale: F64) -> List<Span> {
+  paging.fill(blocks, together => scale_to_fit(arrange(together)) >= least_scale)
 }
 
 // Puts each block below the one before.

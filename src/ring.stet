@@ -18,6 +18,10 @@ pub fn Ring.radius(self) -> F64 { 70.0 + 24.0 * F64(@room_count) }
 // How far the key's map may reach from its center, with space for a loop outside any room.
 pub fn Ring.reach(self) -> F64 { @radius() + room_radius + 64.0 }
 
+pub fn Ring.bounds(self) -> Bounds {
+  Bounds.around(vec2(0.0, 0.0), 2.0 * @reach(), 2.0 * @reach())
+}
+
 // The unit vector from a room toward the ring's center, turned clockwise by `angle`.
 pub fn Ring.heading(self, room: Size, angle: F64) -> Point {
   turn = tau * F64(room) / F64(@room_count) + angle
@@ -37,6 +41,10 @@ fn Ring.door_place(self, room: Size, angle: F64, scale: F64) -> Point {
 
 pub fn Ring.door_bounds(self, room: Size, angle: F64, scale: F64) -> Bounds {
   Bounds.around(@door_place(room, angle, scale), 18.0 * scale, 28.0 * scale)
+}
+
+pub fn Ring.room_bounds(self, room: Size) -> Bounds {
+  Bounds.around(@center_of(room), 2.0 * room_radius, 2.0 * room_radius)
 }
 
 fn Ring.name_growth(self) -> F64 { @name_size - usual_name_size }

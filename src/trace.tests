@@ -1,9 +1,84 @@
+import random
 import ./arrows
-import ./samples { doors, ring }
+import ./page
+import ./samples { doors, longest_diary, ring }
+import ./wiring { Scale, wire }
 
 test "each door is numbered with the steps that go through it" {
   diary = ring().diary(doors("rbrrbb"))
   route = ring().route(diary.doors())
   steps = arrows.lay_out(ring()).map(arrow => steps_through(arrow, route, diary))
   expect "{steps}" == "[[1, 3], [], [4], [2], [], [5, 6]]"
+}
+
+// The longest that a walk can be. It goes round and round, so that one door can have many steps.
+fn circling_walk(edit rng: random.Rng) -> List<Door> {
+  most_rounds = [1, 4, longest_diary][rng.below(3)]
+  var walk = List<Door>()
+  while walk.size < longest_diary {
+    round = List.filled_by(1 + rng.below(4), _ => Door.all[rng.below(2)])
+    for _ in 0..=rng.below(most_rounds) { walk += round }
+  }
+
+  walk[..longest_diary]
+}
+
+// The map is 400 wide, on a page that's shrunk as far as it may be.
+fn map_scale(rooms: Ring) -> F64 { 400.0 / (2.0 * rooms.reach()) }
+fn largest_point(rooms: Ring) -> F64 { page.point / (0.88 * map_scale(rooms)) }
+
+// The numbers in each text that has nothing else, other than a room's name or the word "steps".
+fn steps_shown(map: Html) -> List<Int> {
+  texts = map.text().split_text("</text>").map(before => before.cut_last('>').1 else "")
+  texts
+    .flat_map(
+      text => text
+        .trim_prefix("steps ")
+        .trim_prefix("step ")
+        .split(',')
+        .filter_map(part => part.to_int())
+    )
+    .filter(step => step < 100)
+}
+
+fn expect_each_step_once(scale: Scale, seed: u32) {
+  var rng = random.new(seed)
+  answer = wire(scale, edit rng)
+  rooms = Ring { room_count: scale.rooms }
+  diary = answer.diary(circling_walk(edit rng))
+  map = draw(answer, arrows.lay_out(answer), diary, rooms, largest_point(rooms))
+  expect steps_shown(map).sorted() == List.filled_by(longest_diary, index => index + 1)
+}
+
+test "each step of any walk is shown once, on its arrow or in a note" (scale: Scale, seed: u32) {
+  expect_each_step_once(scale, seed)
+}
+
+test "there's space for 12 steps or more through one door, even if the ring is full of other numbers" {
+  expect_each_step_once(Scale { rooms: 10, pictures: 2 }, each(1870, 3679, 6155, 70565))
+}
+
+// Of 400,000 such walks, none needed notes on over four doors.
+test "a map has space for notes on a walk's eight busiest doors" (scale: Scale, seed: u32) {
+  var rng = random.new(seed)
+  answer = wire(scale, edit rng)
+  diary = answer.diary(circling_walk(edit rng))
+  route = answer.route(diary.doors())
+  all_arrows = arrows.lay_out(answer)
+  by_steps = all_arrows
+    .map(arrow => (arrow, steps_through(arrow, route, diary)))
+    .filter(((_, steps)) => not steps.is_empty())
+    .sorted_by(((_, steps)) => -steps.size)
+
+  rooms = Ring { room_count: scale.rooms }
+  drawn = drawn_so_far(all_arrows, [], rooms)
+  placed = notes.lay_out(by_steps.first_items(8), drawn, largest_point(rooms))
+  expect placed.size == by_steps.first_items(8).sum(((_, steps)) => steps.size.ceil_div(8))
+
+  // The walk's heading reaches 8 into the map.
+  inside = Bounds.around(vec2(0.0, 0.0), 384.0 / map_scale(rooms), 384.0 / map_scale(rooms))
+  for index, note in placed {
+    others = drawn.in_use + placed[..index].map(other => other.bounds())
+    expect inside.holds(note.bounds()) and not others.any(other => other.overlaps(note.bounds()))
+  }
 }

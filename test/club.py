@@ -14,6 +14,9 @@ SAMPLES = [(*size, seed) for size in SIZES for seed in (1, 2)] + [
     (10, 2, 926), (10, 2, 244), (10, 2, 740), (10, 3, 703), (4, 2, 27), (10, 2, 6124),
     (10, 6, 342821), (10, 2, 146)]
 
+# In these, some step numbers don't fit on their arrows, and go in notes.
+SAMPLES += [(9, 3, 908065), (10, 2, 133), (9, 6, 26), (10, 2, 6), (10, 4, 48)]
+
 PICTURES = ["sun", "moon", "tree", "fish", "boat", "bell"]
 
 # One puzzle with each picture in its lobby: it had the moon there, and the sun and the tree in other

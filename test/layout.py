@@ -120,6 +120,13 @@ def check_panel(panel, marks):
                  if mark is not badge and mark.box.overlaps(badge.box)]
         assert [mark.kind for mark in under] == ["text"], f"{badge} covers {under}"
 
+    # A note holds its own words, and covers nothing else but perhaps an arrow's line.
+    for note in only(marks, "note"):
+        [heading, *numbers] = (mark for mark in only(marks, "room", "picture", "door", "head", "badge", "note", "text")
+                               if mark is not note and mark.box.overlaps(note.box))
+        assert all(mark.kind == "text" and note.box.holds(mark.box) for mark in [heading, *numbers]), note
+        assert heading.value.endswith(" door") and paper.font_size(heading) >= 6 * POINT, heading
+
 
 def check_key(page):
     check_margins(page)

@@ -44,8 +44,8 @@ class Box(namedtuple("Box", "left top right bottom")):
                 and self.top < other.bottom and other.top < self.bottom)
 
 
-# `kind` is picture, door, text, room, panel, badge, arrow, head or rule. `value` is an icon's name,
-# a text's words, or else a color. An arrow's points run along it, and a head's first is its tip.
+# `kind` is picture, door, text, room, panel, badge, note, arrow, head or rule. `value` is an icon's
+# name, a text's words, or else a color. An arrow's points run along it, and a head's first is its tip.
 Mark = namedtuple("Mark", "kind value box points is_bold")
 Page = namedtuple("Page", "box marks")
 
@@ -134,7 +134,9 @@ def plain_mark(shape):
             return mark("room", look["fill"], shape, [(x - r, y - r), (x + r, y + r)])
         case "rect":
             corners = [(x, y), (x + float(look["width"]), y + float(look["height"]))]
-            return mark("panel" if look["fill"] == "none" else "badge", look["stroke"], shape, corners)
+            has_round_ends = 2 * float(look["rx"]) == float(look["height"])
+            kind = "panel" if look["fill"] == "none" else "badge" if has_round_ends else "note"
+            return mark(kind, look["stroke"], shape, corners)
         case "path":
             return path_mark(shape)
     raise AssertionError(f"an unknown shape: {shape}")

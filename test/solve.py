@@ -140,15 +140,26 @@ def take_head(marks, arrow, rooms):
     return room_at(head.points[0], rooms)
 
 
+def take_notes(marks, rooms):
+    """Returns each step that's in a note, with the door that the note names."""
+    names, steps = [room_name(room) for room in range(len(rooms))], []
+    for note in take(marks, lambda mark: mark.kind == "note"):
+        words = words_of(take(marks, lambda mark: note.box.holds(mark.box) and mark.kind == "text"))
+        name, door, plural, numbers = re.fullmatch(r"(\w+)'s (\w+) door step(s?) ([\d, ]+)", words).groups()
+        assert DOORS[note.value] == door and bool(plural) == ("," in numbers), words
+        steps += [(int(number), (names.index(name), door)) for number in numbers.split(",")]
+    return steps
+
+
 def take_map(marks, blank_rooms):
     """Returns all that one of the key's maps shows. A door is a room's number and a color."""
+    steps = take_notes(marks, blank_rooms)
     badges = [(badge, words_of(take_near(marks, "text", *badge.box.center, badge.box.height / 4)))
               for badge in take(marks, lambda mark: mark.kind == "badge")]
     rooms, pictures = take_rooms(marks)
     assert are_same_places(relative(rooms, rooms), relative(blank_rooms, blank_rooms))
     arrows = take_arrows(marks, rooms)
 
-    steps = []
     for badge, numbers in badges:
         door = min(arrows, key=lambda door: min(
             math.dist(badge.box.center, point) for point in arrows[door].points))

@@ -15,4 +15,4 @@ def check(*puzzle):
             assert points >= 4, f"{text.value} prints at {points:.1f} points"
 
 
-try_each(LARGE + SAMPLES + [(9, 3, 908065), (10, 2, 133)], check)
+try_each(LARGE + SAMPLES, check)

@@ -213,3 +213,179 @@ Edith    Lobby 103 102 107 107 107
 Femi     Lobby 103 102 107 102 108 102
 Greta    Lobby 101 105 102 107 102 108 109 102
 Hugo     Lobby 101 105 102 107 102 107 102 108 109 106 104 102
+----
+Map the Endless Hotel
+
+The hotel seems to go on forever, but it has just 10 rooms, counting the lobby.
+Every room has one picture, a red door and a blue door. Rooms can have the same
+picture. Doors are one-way, and may lead to any room, even back into the same
+one. Each guest set out from the lobby, and noted every door and picture. Only
+one map fits their diaries. Draw it!
+
+Ada      sun -blue-> moon -blue-> sun -red-> sun -blue-> sun
+Basil    sun -blue-> moon -red-> moon -blue-> sun -red-> moon -blue-> moon
+             -blue-> moon
+Cleo     sun -red-> sun -red-> moon -red-> moon -blue-> sun -red-> moon
+             -blue-> moon -red-> sun
+Dev      sun -blue-> moon -blue-> sun -blue-> moon -red-> moon -blue-> sun
+             -red-> moon -red-> moon -red-> sun
+Edith    sun -blue-> moon -red-> moon -red-> sun -blue-> sun -blue-> moon
+             -blue-> moon -blue-> sun -blue-> moon
+Femi     sun -red-> sun -red-> moon -red-> moon -blue-> sun -blue-> moon
+             -blue-> moon -red-> moon -blue-> sun
+Greta    sun -red-> sun -blue-> sun -blue-> moon -red-> moon -blue-> sun
+             -red-> moon -red-> moon -blue-> sun
+Hugo     sun -red-> sun -blue-> sun -red-> sun -blue-> moon -red-> moon
+             -blue-> sun -blue-> moon -blue-> moon -red-> moon -red-> sun
+Ines     sun -red-> sun -blue-> sun -red-> sun -blue-> moon -red-> moon
+             -blue-> sun -blue-> moon -blue-> moon -blue-> sun -red-> sun
+             -red-> sun
+Jun      sun -red-> sun -blue-> sun -red-> sun -red-> sun -red-> moon
+             -red-> moon -blue-> sun -blue-> moon -red-> sun -red-> sun
+             -red-> moon
+Kofi     sun -red-> sun -red-> moon -blue-> sun -blue-> moon -red-> moon
+             -red-> sun -red-> sun -blue-> moon -blue-> sun -red-> sun
+             -red-> moon
+Lena     sun -red-> sun -red-> moon -red-> moon -red-> sun -red-> sun
+             -red-> sun -red-> sun -red-> moon -blue-> sun -red-> sun
+             -red-> moon
+
+Room   Picture  Red door to  Blue door to
+Lobby  _____    _____        _____
+101    _____    _____        _____
+102    _____    _____        _____
+103    _____    _____        _____
+104    _____    _____        _____
+105    _____    _____        _____
+106    _____    _____        _____
+107    _____    _____        _____
+108    _____    _____        _____
+109    _____    _____        _____
+
+To match the key, call the first new room in the diaries 101, and so on.
+
+hotel --rooms 10 --pictures 2 --seed 54
+----
+Map the Endless Hotel
+
+The hotel seems to go on forever, but it has just 9 rooms, counting the lobby.
+Every room has one picture, a red door and a blue door. Rooms can have the same
+picture. Doors are one-way, and may lead to any room, even back into the same
+one. Each guest set out from the lobby, and noted every door and picture. Only
+one map fits their diaries. Draw it!
+
+Ada      sun -blue-> bell -red-> boat -red-> boat
+Basil    sun -red-> boat -blue-> bell -blue-> sun -red-> sun -blue-> boat
+             -red-> bell -red-> sun -red-> bell
+Cleo     sun -blue-> bell -blue-> sun -red-> sun -blue-> boat -red-> bell
+             -blue-> boat -red-> bell -red-> sun -blue-> sun -red-> boat
+Dev      sun -blue-> bell -red-> boat -blue-> bell -blue-> sun -red-> sun
+             -blue-> boat -red-> bell -blue-> boat -blue-> bell -red-> boat
+Edith    sun -red-> boat -blue-> bell -red-> boat -blue-> bell -blue-> sun
+             -red-> sun -blue-> boat -red-> bell -blue-> boat -red-> bell
+             -red-> sun -red-> sun
+Femi     sun -blue-> bell -red-> boat -blue-> bell -red-> boat -blue-> bell
+             -red-> boat -blue-> bell -blue-> sun -red-> sun -blue-> boat
+             -blue-> bell -red-> boat
+Greta    sun -red-> boat -red-> boat -red-> boat -red-> boat -red-> boat
+             -red-> boat -blue-> bell -blue-> sun -red-> sun -red-> bell
+             -blue-> boat -red-> boat
+
+Room   Picture  Red door to  Blue door to
+Lobby  _____    _____        _____
+101    _____    _____        _____
+102    _____    _____        _____
+103    _____    _____        _____
+104    _____    _____        _____
+105    _____    _____        _____
+106    _____    _____        _____
+107    _____    _____        _____
+108    _____    _____        _____
+
+To match the key, call the first new room in the diaries 101, and so on.
+
+hotel --rooms 9 --pictures 3 --seed 908065
+
+Answer
+
+Room   Picture  Red door to  Blue door to
+Lobby  sun      102          101
+101    bell     102          103
+102    boat     102          101
+103    sun      104          Lobby
+104    sun      107          105
+105    boat     106          101
+106    bell     104          108
+107    bell     103          102
+108    boat     107          101
+
+Ada      Lobby 101 102 102
+Basil    Lobby 102 101 103 104 105 106 104 107
+Cleo     Lobby 101 103 104 105 106 108 107 103 Lobby 102
+Dev      Lobby 101 102 101 103 104 105 106 108 101 102
+Edith    Lobby 102 101 102 101 103 104 105 106 108 107 103 104
+Femi     Lobby 101 102 101 102 101 102 101 103 104 105 101 102
+Greta    Lobby 102 102 102 102 102 102 101 103 104 107 102 102
+----
+Map the Endless Hotel
+
+The hotel seems to go on forever, but it has just 10 rooms, counting the lobby.
+Every room has one picture, a red door and a blue door. Rooms can have the same
+picture. Doors are one-way, and may lead to any room, even back into the same
+one. Each guest set out from the lobby, and noted every door and picture. Only
+one map fits their diaries. Draw it!
+
+Ada      moon -blue-> tree -red-> moon -blue-> tree
+Basil    moon -red-> tree -red-> tree -blue-> tree -blue-> tree -blue-> tree
+Cleo     moon -blue-> tree -blue-> moon -blue-> moon -red-> tree -red-> tree
+Dev      moon -red-> tree -blue-> moon -red-> moon -blue-> moon -blue-> tree
+              -red-> moon -blue-> moon
+Edith    moon -blue-> tree -blue-> moon -blue-> moon -blue-> tree -blue-> tree
+              -red-> moon -red-> moon
+Femi     moon -blue-> tree -blue-> moon -blue-> moon -blue-> tree -red-> moon
+              -blue-> moon -blue-> tree -blue-> moon -blue-> moon -blue-> tree
+              -red-> moon -red-> tree -red-> moon -red-> tree -red-> moon
+              -red-> tree
+Greta    moon -blue-> tree -blue-> moon -red-> tree -red-> moon -blue-> tree
+              -red-> tree -red-> moon -blue-> tree -blue-> moon -blue-> moon
+              -blue-> tree -red-> moon -red-> tree -blue-> moon -red-> tree
+              -red-> moon -red-> moon
+
+Room   Picture  Red door to  Blue door to
+Lobby  _____    _____        _____
+101    _____    _____        _____
+102    _____    _____        _____
+103    _____    _____        _____
+104    _____    _____        _____
+105    _____    _____        _____
+106    _____    _____        _____
+107    _____    _____        _____
+108    _____    _____        _____
+109    _____    _____        _____
+
+To match the key, call the first new room in the diaries 101, and so on.
+
+hotel --rooms 10 --pictures 2 --seed 133
+
+Answer
+
+Room   Picture  Red door to  Blue door to
+Lobby  moon     103          101
+101    tree     102          105
+102    moon     105          103
+103    tree     104          102
+104    tree     Lobby        104
+105    moon     101          106
+106    moon     103          107
+107    tree     108          101
+108    moon     109          Lobby
+109    tree     108          105
+
+Ada      Lobby 101 102 103
+Basil    Lobby 103 104 104 104 104
+Cleo     Lobby 101 105 106 103 104
+Dev      Lobby 103 102 105 106 107 108 Lobby
+Edith    Lobby 101 105 106 107 101 102 105
+Femi     Lobby 101 105 106 107 108 Lobby 101 105 106 107 108 109 108 109 108 109
+Greta    Lobby 101 105 101 102 103 104 Lobby 101 105 106 107 108 109 105 101 102
+         105
