@@ -24,14 +24,19 @@ PICTURES = ["sun", "moon", "tree", "fish", "boat", "bell"]
 SAMPLES += [(5, 3, 1, f"--lobby {picture}") for picture in PICTURES] + [
     (10, 6, 1, "--lobby bell"), (10, 4, 4294967207, "--lobby moon --level medium")]
 
+STILL_WORKING = "hotel: still working; a large hotel with few pictures can take minutes\n"
+
 
 def command(rooms, pictures, seed, *options):
     return " ".join([f"hotel --rooms {rooms} --pictures {pictures} --seed {seed}", *options])
 
 
+def arguments(line):
+    return [os.environ["PROGRAM"], *line.split()[1:]]
+
+
 def run(line, seconds=None):
-    arguments = [os.environ["PROGRAM"], *line.split()[1:]]
-    return subprocess.run(arguments, check=True, capture_output=True, text=True, timeout=seconds).stdout
+    return subprocess.run(arguments(line), check=True, capture_output=True, text=True, timeout=seconds).stdout
 
 
 def check_speed(*puzzle):
