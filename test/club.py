@@ -3,6 +3,7 @@ import glob
 import os
 import re
 import subprocess
+import time
 
 # Every number of rooms and of pictures that the program takes.
 SIZES = [(rooms, pictures) for rooms in range(3, 11) for pictures in range(2, min(rooms, 7))]
@@ -36,7 +37,15 @@ def arguments(line):
 
 
 def run(line, seconds=None):
-    return subprocess.run(arguments(line), check=True, capture_output=True, text=True, timeout=seconds).stdout
+    """Returns what's printed. Whatever the command, it says that it's still working only if it's slow."""
+    start = time.monotonic()
+    result = subprocess.run(arguments(line), check=True, capture_output=True, text=True, timeout=seconds)
+    taken, notices = time.monotonic() - start, result.stderr.count(STILL_WORKING)
+    assert notices <= (1 if taken >= 5 else 0), f"it said {notices} times that it was still working"
+
+    # A busy disk can hold up a save, after the puzzle is found.
+    assert notices or taken < 8 or "--out" in line, f"it said nothing for {taken:.0f} seconds"
+    return result.stdout
 
 
 def check_speed(*puzzle):
