@@ -59,7 +59,9 @@ A puzzle is `hard` if any move is given, else `medium` if any is a what-if, else
   evenly. Puzzlers aren't told any of this and don't need it: maps that break it are ruled out too.
 - Trimming doesn't look for the fewest clues possible. Detours in the middle of a diary stay, since
   they're what makes the hotel seem endless.
-- A slow seed is never given up on.
+- A slow seed is never given up on. If no puzzle has been found after 5 seconds, standard error gets one
+  line that says so, and the work goes on. The time counts from the start of the whole search, and leaves
+  out saving and printing.
 - `--level` tries the given or random seed itself, and then counts up. After 4294967295 comes 0. It
   never gives up. File names and the command have the seed that it found, and the command ends with
   the level. Without `--level`, the command has no level, even with `--solution`.

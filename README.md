@@ -49,7 +49,10 @@ Earlier versions left the picture out of the name. If such a page has other pict
 the program names it, and stops with exit code 1. Move it or rename it, and save again.
 
 Most puzzles take a few milliseconds. With ten rooms and two pictures, about one seed in 4,000 takes
-over a second, and the slowest of 60,000 took 12. Rarer ones may take much longer.
+over a second, and the slowest of 60,000 took 12. Rarer ones may take much longer. If no puzzle has been
+found after 5 seconds, with or without `--level`, standard error gets this line once, and the work goes on:
+
+    hotel: still working; a large hotel with few pictures can take minutes
 
 It exits with 2 for a wrong option, and with 1 if it can't save or print.
 
@@ -136,6 +139,8 @@ about how those are printed, drawn or saved.
 - **That the program always arrives at a puzzle.** If one failed the check, it would stop with an
   error, and print nothing. slow/speeds.py, which is run by hand, times 60,000 puzzles of the hardest
   sizes, and test/speed.py times the slowest of them. REVIEWS.md has a slower one.
+- **That a slow run says once that it's still working, and a quick one doesn't.** test/waiting.py watches
+  a slow seed and a slow search, and the scripts check each run that they time.
 - **That a seed keeps its puzzle from one version to the next.** test/seeds.py compares 50 seeds of
   every size with stored digests. A change that touched only rarer puzzles could get past it.
 - **That the text shows the puzzle that was checked.** It's read back for generated diaries and

@@ -1,6 +1,6 @@
 #!/usr/bin/env python3
 """Checks that none of many seeds seems to hang, at the sizes where rivals are hardest to rule out,
-and nor does the longest search for a level that's known.
+and that the slowest seed and the longest searches for a level that are known come to their end.
 
 It takes a few minutes. From the project's top: PROGRAM=out/hotel slow/speeds.py
 """
@@ -19,3 +19,6 @@ with ThreadPoolExecutor(os.cpu_count()) as pool:
 
 found = run(command(10, 2, 1041) + " --level easy", seconds=120)
 assert found.endswith(command(10, 2, 2688) + " --level easy\n")
+
+assert run(command(10, 2, 136338), seconds=300).endswith(command(10, 2, 136338) + "\n")
+assert run(command(10, 2, 136300) + " --level easy", seconds=300).endswith(" --level easy\n")

@@ -11,6 +11,7 @@ import ./puzzle { Level, Puzzle, Recipe }
 import ./sheet
 import ./solution { Move, solve }
 import ./solution_pages
+import ./waiting { with_notice_if_slow }
 import ./wiring { PictureCount, RoomCount, Scale }
 import ./wording
 
@@ -103,7 +104,8 @@ fn chosen_lobby(path: Path) -> Picture? {
 
 fn main() -> u8 {
   options = cli.read<Options>("hotel") catch e { return cli.report(e) }
-  (recipe, made) = levels.search(options.recipe())
+  asked = options.recipe()
+  (recipe, made) = with_notice_if_slow(() => levels.search(asked))
   solution: List<Move>? = if options.solution { solve(made) } else { none }
   if options.out is some(folder) {
     save(made, solution, recipe, folder.path()) catch e { return io.report(1, "hotel: {e}") }

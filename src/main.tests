@@ -184,6 +184,12 @@ test "options out of range are refused" with scenarios {
   })
 }
 
+test "a quick run doesn't wait for the notice" with scenarios {
+  with_tool(() => {
+    expect start_command(each("--seed 1", "--seed 1 --level easy")).wait_for_exit(1s) == 0
+  })
+}
+
 test "a reader that goes away ends the tool with 141" with scenarios {
   with_tool(() => {
     process = start_command("")
