@@ -36,10 +36,11 @@ def arguments(line):
     return [os.environ["PROGRAM"], *line.split()[1:]]
 
 
-def run(line, seconds=None):
+def run(line, seconds=None, cpu_seconds=None):
     """Returns what's printed. Whatever the command, it says that it's still working only if it's slow."""
+    limit = ["sh", "-c", f'ulimit -t {cpu_seconds} && exec "$@"', "sh"] if cpu_seconds else []
     start = time.monotonic()
-    result = subprocess.run(arguments(line), check=True, capture_output=True, text=True, timeout=seconds)
+    result = subprocess.run(limit + arguments(line), check=True, capture_output=True, text=True, timeout=seconds)
     taken, notices = time.monotonic() - start, result.stderr.count(STILL_WORKING)
     assert notices <= (1 if taken >= 5 else 0), f"it said {notices} times that it was still working"
 
@@ -49,8 +50,9 @@ def run(line, seconds=None):
 
 
 def check_speed(*puzzle):
-    """Someone who has waited this long for a puzzle will think that the program has hung."""
-    run(command(*puzzle), seconds=45)
+    """Nobody should have to wait over 45 seconds for one of these puzzles. The scripts run side by
+    side, so that counts only the program's own time."""
+    run(command(*puzzle), seconds=300, cpu_seconds=45)
 
 
 def printed_diaries(text):
