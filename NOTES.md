@@ -21,7 +21,7 @@
    - On the sheet, picture frames are 9 mm wide. The writing and the lines to write on keep their
      proportion to the frames.
    - In the key, room names are 6 points, and picture frames are 4 mm wide. From seven rooms up, the
-     real map's frames are 8 mm wide. Every step's number is shown, at 4 points.
+     real map's frames are 8 mm wide. Every step's number is shown, at 4 points or more.
    - On the solution's pages, every word is at least 9 points, including the command.
 9. A solution draws every door once, as the key has it. Every reason that it gives is true, and
    follows from the puzzle and the earlier moves alone.

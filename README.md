@@ -31,7 +31,7 @@ that it can find, and then trims the diaries and last steps that aren't needed.
 | `--level easy`, `medium` or `hard` | Count up from the seed, and take the first puzzle of this level. |
 | `--answer` | Print the map and each guest's route too. |
 | `--solution` | Print the level, and how to solve it a door at a time. With `--out`, save that too, as `…-solution.svg`. |
-| `-o`, `--out DIR` | Save `hotel-ROOMS-PICTURES-SEED-sheet.svg` and `…-key.svg` in this folder. Later pages are `…-sheet-2.svg`, `…-key-2.svg` and so on. |
+| `-o`, `--out DIR` | Save `hotel-ROOMS-PICTURES-SEED-sheet.svg` and `…-key.svg` in this folder. With `--lobby`, the picture follows the seed. Later pages are `…-sheet-2.svg`, `…-key-2.svg` and so on. |
 
 The sheet has the diaries and a blank map. The key has the real map, and each diary traced over it.
 Each takes as many pages of A4 as it needs, and every page ends with the command that makes the same
@@ -138,9 +138,10 @@ about how those are printed, drawn or saved.
 
 - **That the program always arrives at a puzzle.** If one failed the check, it would stop with an
   error, and print nothing. slow/speeds.py, which is run by hand, times 60,000 puzzles of the hardest
-  sizes, and test/speed.py times the slowest of them. REVIEWS.md has a slower one.
+  sizes, and test/speed.py times the slowest of them. slow/speeds.py also runs the slowest seed that's
+  known, 136338, which takes about 40 seconds.
 - **That a slow run says once that it's still working, and a quick one doesn't.** test/waiting.py watches
-  a slow seed and a slow search, and the scripts check each run that they time.
+  a slow seed and a slow search, and the other Python scripts check each run that they make.
 - **That a seed keeps its puzzle from one version to the next.** test/seeds.py compares 50 seeds of
   every size with stored digests. A change that touched only rarer puzzles could get past it.
 - **That the text shows the puzzle that was checked.** It's read back for generated diaries and
