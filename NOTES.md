@@ -1,11 +1,5 @@
 # Notes
 
-## Open questions
-- **What should happen to pages that were saved with `--lobby` before names had the picture?** Such a
-  `hotel-5-3-1-key.svg` may have bells, and `--seed 1` without `--lobby` wants that name. Replacing it
-  would break rule 13. So for now that page counts as one that can't be saved, and you're asked to move
-  it or rename it. Would you rather have it replaced, or renamed for you?
-
 ## Rules that must always hold
 1. The diaries are true: each starts in the lobby, and can be walked on the key's map.
 2. If my map has the stated number of rooms and fits the diaries, it's the key's map, apart from
@@ -16,6 +10,7 @@
 6. Taken together, the sheet's pages show every diary once, whole and in order, and none of the
    answer or the solution. The key's pages trace those same diaries.
 7. The same seed and options give the same puzzle and printed text, so I can print its key later.
+   The command on a page makes that page again, with the same pictures.
 8. At every size and seed, a page asks the browser for A4 with no added margins, and so prints on one
    sheet at full size. Nothing on it is then smaller than this:
    - On the sheet, picture frames are 9 mm wide. The writing and the lines to write on keep their
@@ -28,8 +23,7 @@
 10. A puzzle made with `--level` has that level.
 11. In a puzzle made with `--lobby`, the lobby has the picture that I chose, and every diary starts
     with it.
-12. The command on a page makes that page again, with the same pictures.
-13. Saving a puzzle never replaces a page that has other pictures, and never deletes a file.
+12. Saving a puzzle never replaces a page that has other pictures, and never deletes a file.
 
 ## How we solve
 Start with only the lobby drawn. Follow each diary along the drawn doors. Its guest *waits* at the
@@ -54,57 +48,49 @@ allows it:
 A puzzle is `hard` if any move is given, else `medium` if any is a what-if, else `easy`.
 
 ## Other rules
+### The puzzle and its text
 - Every room of the secret hotel can be reached from every other. A room's two doors lead to
   different rooms, at most one door leads back into its own room, and the pictures are shared out
   evenly. Puzzlers aren't told any of this and don't need it: maps that break it are ruled out too.
 - Trimming doesn't look for the fewest clues possible. Detours in the middle of a diary stay, since
   they're what makes the hotel seem endless.
-- A slow seed is never given up on. If no puzzle has been found after 5 seconds, standard error gets one
-  line that says so, and the work goes on. The time counts from the start of the whole search, and leaves
-  out saving and printing.
-- `--level` tries the given or random seed itself, and then counts up. After 4294967295 comes 0. It
-  never gives up. File names and the command have the seed that it found, and the command ends with
-  the level. Without `--level`, the command has no level, even with `--solution`.
-- `--lobby` gives the seed's usual puzzle, with the chosen picture in every room that had the
-  lobby's old one, and the old one in any room that had the chosen one. The rooms' names, the doors,
-  the guests, their routes, the solution and the seed that `--level` finds are the same without it.
-- Whenever `--lobby` is given, even if it changes no picture, the command has it straight after the
-  seed, and so does each file's name.
+- Diaries are listed shortest first. Guests after the sixteenth are called Guest 17, and so on.
+- The rooms are Lobby, 101, 102 and so on, in the order that the diaries first enter them.
 - The solution is printed last, after any answer. Its rooms have the key's names, so new ones can
   turn up out of order. Under a forced or what-if move, each other choice gets its reason: the lobby,
   then rooms by number, then new. Lines over 80 columns wrap at spaces, indented by four. That includes
   the space in a name such as Guest 17.
-- The seed is on the sheet as well as the key, so that the two can be matched.
-- Diaries are listed shortest first. The rooms are Lobby, 101, 102 and so on, in the order that the
-  diaries first enter them, and stand in the same places on the sheet and the key.
-- Doors are marked R and B, so that a black-and-white copy can be solved.
+- The command that makes a puzzle again has the rooms, the pictures and the puzzle's own seed. Then
+  come `--lobby` and `--level`, in that order, each just if it was given, even if it changed nothing.
+
+### The pages
+- Every page has the title, and says whether it's the puzzle, the key or the solution. Where there
+  are several, each says "Page 2 of 3" at the top. The three are counted separately.
+- The sheet has the instructions, the diaries in order, and then the blank map with its tip. Its
+  instructions add that the lines under the pictures are for room numbers. The key has the real map,
+  and then the walks in order. The solution's pages have the printed solution's lines, with each
+  move's own in bold.
+- No diary, map, walk or move is split between pages. A new page starts only when the next thing
+  won't fit on this one, even if the page is shrunk a little. So one page can be drawn up to a tenth
+  smaller than the next.
+- The rooms stand in the same places on the sheet and the key. Doors are marked R and B, so that a
+  black-and-white copy can be solved.
+- The key's walks stand two to a row. From seven rooms up, the real map is as wide as the page. From
+  six rooms up, the names on the key's small maps are larger in proportion to their rooms. A diary
+  of over 12 steps is drawn a little smaller there, so that four walks can usually share a page.
+- In the key, a room that four or more doors lead to has smaller doors and arrowheads. The corners
+  of neighboring ones can touch, but never hide a door's letter.
 - In the key, step numbers are drawn smaller where they'd otherwise hide a door, a picture, other
   numbers or the head of an arrow that the guest took. If they'd then print under 4 points on their
   page, they go in a note on that walk's map, such as "102's red door, steps 2,3,4". It has the door's
   color, is written at 6 points, and stands as near its arrow as there's space. It covers an arrow's
   line only if there's no other space, and covers nothing else. A door gets a note for each eight of its
-  steps. Notes never move a walk or a page break.
-- In the key, a room that four or more doors lead to has smaller doors and arrowheads. The corners
-  of neighboring ones can touch, but never hide a door's letter.
-- Guests after the sixteenth are called Guest 17, and so on.
-- The saved sheet says that the lines under the pictures are for room numbers. The printed text has
-  no such lines, and doesn't.
-- The sheet has the instructions, the diaries in order, and then the blank map with its tip. The key
-  has the real map, and then the walks in order. The solution's pages have the printed solution's
-  lines, with each move's own in bold. No diary, map, walk or move is split between pages.
-- A new page starts only when the next thing won't fit on this one, even if the page is shrunk a
-  little. So one page can be drawn up to a tenth smaller than the next. The sheet and the key of
-  `--seed 1` are one page each.
-- The key's walks stand two to a row. From seven rooms up, the real map is as wide as the page. From
-  six rooms up, the names on the key's small maps are larger in proportion to their rooms. A diary
-  of over 12 steps is drawn a little smaller there, so that four walks can usually share a page.
-- Every page has the title, says whether it's the puzzle, the key or the solution, and ends with the
-  command. Where there are several, each says "Page 2 of 3" at the top. The three are counted
-  separately.
-- `--out` makes its folder, and replaces files of the same name. It saves all of the key's pages,
-  then the solution's if `--solution` is given, then the sheet's, and only then prints the puzzle.
-  Standard error names every file that was saved.
-- A page can't be saved over one whose command has `--lobby` with another picture than this puzzle's
-  lobby has.
-- If a page can't be saved, it's named on standard error, no more are saved, no puzzle is printed,
-  and the exit code is 1. The pages that were saved before it stay, and are named too.
+  steps.
+
+### Saving
+`--out` makes its folder, and saves all of the key's pages, then any solution's, then the sheet's.
+Standard error names every file that was saved, starting with the sheet's, and only then is the puzzle
+printed. A file of the same name is replaced, unless its command has `--lobby` with another picture than
+this puzzle's lobby has, as a page from an earlier version may. Such a page is left alone, and I'm asked
+to move it or rename it. Then, as whenever a page can't be saved, it's named on standard error, no more
+are saved, no puzzle is printed, and the exit code is 1. The pages that were saved before it stay.

@@ -40,19 +40,14 @@ at least 4 mm, or 8 mm on the real map of seven rooms or more, and its room name
 Its step numbers are at least 4 points, and any that won't fit on their arrow go in a note on that walk's
 map, which names the door. The solution's words are at least 9 points.
 
-`--lobby` keeps the seed's puzzle and its solution. The chosen picture replaces the lobby's old one,
-wherever that hung. If other rooms had the chosen picture already, they get the old one, so that there's
-still just one answer: `--seed 1 --lobby sun` swaps the moons and the suns. With `--lobby`, each file's
-name has the picture after the seed, as in `hotel-5-3-1-bell-sheet.svg`, so one folder can hold a seed with
-several pictures. Nothing is ever deleted: saving again without `--solution` leaves the earlier solution.
-Earlier versions left the picture out of the name. If such a page has other pictures and is in the way,
-the program names it, and stops with exit code 1. Move it or rename it, and save again.
+`--lobby` keeps the seed's puzzle and its solution, and changes only the pictures. The chosen picture
+replaces the lobby's old one, wherever that hung. If other rooms had the chosen picture already, they
+get the old one, so that there's still just one answer: `--seed 1 --lobby sun` swaps the moons and the
+suns.
 
-Most puzzles take a few milliseconds. With ten rooms and two pictures, about one seed in 4,000 takes
-over a second, and the slowest of 60,000 took 12. Rarer ones may take much longer. If no puzzle has been
-found after 5 seconds, with or without `--level`, standard error gets this line once, and the work goes on:
-
-    hotel: still working; a large hotel with few pictures can take minutes
+`--level` tries the given or random seed, and counts up from there until a puzzle has that level. After
+4294967295 comes 0. The seed that it finds is the same with or without `--lobby`, and goes in the file
+names and the command, so making the puzzle again needs no search.
 
 It exits with 2 for a wrong option, and with 1 if it can't save or print.
 
@@ -80,10 +75,14 @@ In an `easy` puzzle, every move is *forced*: each other choice clashes as soon a
 `medium` one needs a *what-if*, where you pencil in a choice and follow it to a dead end. In a `hard`
 one even that runs out, and a door is *given* as a hint. NOTES.md has the exact rules.
 
-`--level` never gives up, and every size has all three levels. The rarest is `easy` with ten rooms and
-two pictures, at about one seed in 250. That takes 5 seconds on average, and the longest of 253
-searches, which covered 63,000 seeds, took 33. An unlucky one may take minutes. The seed that was found
-is in the file names and the command, so making the puzzle again needs no search.
+## How long a puzzle can take
+
+Most puzzles take a few milliseconds. With ten rooms and two pictures, a rare seed takes most of a
+minute, and `--level easy` takes about 5 seconds on average. An unlucky run may take minutes, and the
+program never gives up. If the whole search has found no puzzle after 5 seconds, standard error gets this
+line once, and the work goes on. Time spent on saving and printing doesn't count.
+
+    hotel: still working; a large hotel with few pictures can take minutes
 
 ## What's proved
 
