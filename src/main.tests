@@ -311,6 +311,38 @@ test "a page with a chosen lobby, under a name without it, is kept if its pictur
   })
 }
 
+// This is written out, so that it stays as earlier versions saved it if the imprint's words change.
+fn earlier_key(picture: Picture) -> Text {
+  `<svg xmlns="http://www.w3.org/2000/svg"><text>hotel --rooms 5 --pictures 3 --seed 1 `
+    + "--lobby {picture}</text></svg>\n"
+}
+
+test "an earlier key with other pictures is named and left alone, and nothing is saved"
+    with scenarios {
+  with_tool(() => {
+    write_file("club/hotel-5-3-1-key.svg", earlier_key(:bell))
+    expect run_command("--seed 1 --out club") == CommandResult {
+      exit_code: 1,
+      stderr: "hotel: \"hotel-5-3-1-key.svg\" was saved with --lobby bell; move it or rename it first\n",
+    }
+
+    expect read_file("club/hotel-5-3-1-key.svg") == earlier_key(:bell)
+    expect read_file("club/hotel-5-3-1-sheet.svg") is none
+  })
+}
+
+test "an earlier key with the same pictures is replaced" with scenarios {
+  with_tool(() => {
+    write_file("club/hotel-5-3-1-key.svg", earlier_key(:moon))
+    expect run_command("--seed 1 --out club") == CommandResult {
+      stdout: seed_1.cut_text("\nAnswer").0,
+      stderr: "saved hotel-5-3-1-sheet.svg and hotel-5-3-1-key.svg\n",
+    }
+
+    expect read_file("club/hotel-5-3-1-key.svg") is some(svg) and svg.contains("--seed 1<")
+  })
+}
+
 // There are few sizes and seeds, so that two orders often differ in just one option.
 data Order { is_larger: Bool, is_next_seed: Bool, lobby: Picture?, level: Level?, solution: Bool }
 

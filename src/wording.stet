@@ -1,5 +1,5 @@
 // The words that the printed puzzle and the pictures share.
-import ./hotel { lobby }
+import ./hotel { Picture, lobby }
 import ./puzzle { Recipe }
 
 pub const title = "Map the Endless Hotel"
@@ -28,10 +28,18 @@ pub const numbering_tip = "To match the key, call the first new room in the diar
 pub fn imprint(recipe: Recipe) -> Text {
   scale = recipe.scale
   var command = "hotel --rooms {scale.rooms} --pictures {scale.pictures} --seed {recipe.seed}"
-  if recipe.lobby is some(picture) { command += " --lobby {picture}" }
+  if recipe.lobby is some(picture) { command += lobby_option(picture) }
   if recipe.level is some(level) { command += " --level {level}" }
   command
 }
+
+// Reads the picture that was chosen with --lobby, if any, back from a saved page's imprint.
+pub fn lobby_picture_in_imprint(page: [u8]) -> Picture? {
+  Picture.all.first_where(picture => page.contains(lobby_option(picture)))
+}
+
+// Pages that clubs have already saved are read by these words, so they can't change.
+fn lobby_option(picture: Picture) -> Text { " --lobby {picture}" }
 
 // Joins names as in "a, b and c".
 pub fn listed(names: [Text]) -> Text {

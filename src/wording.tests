@@ -7,3 +7,9 @@ test "names are listed as in a sentence" {
   expect listed(["a", "b"]) == "a and b"
   expect listed(["a", "b", "c", "d"]) == "a, b, c and d"
 }
+
+test "the chosen picture, or that there's none, can be read back from any imprint" (
+  recipe: Recipe,
+) {
+  expect lobby_picture_in_imprint(imprint(recipe)) == recipe.lobby
+}
