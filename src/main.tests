@@ -2,22 +2,10 @@
 import server/scenarios {
   CommandResult, check_concurrent, read_file, run_command, start_command, write_file,
 }
-
-// This puzzle was solved by hand. If it changes, clubs can't print keys for the sheets they have.
-const seed_1: Str = embed "../test/expected/seed-1.txt"
-
-// What seven large puzzles have always printed, with a line of dashes between.
-const large: Str = embed "../test/expected/large.txt"
-
-// The owner wrote out these solutions. The second has hints, and a guest with a number for a name.
-const seed_1_solution: Str = embed "../test/expected/seed-1-solution.txt"
-const seed_6124_solution: Str = embed "../test/expected/seed-6124-solution.txt"
-
-// What the owner expects of four commands that have --level, with a line of dashes between.
-const by_level: Str = embed "../test/expected/levels.txt"
-
-// The same, for eight commands that have --lobby.
-const by_lobby: Str = embed "../test/expected/lobby.txt"
+import ./recordings {
+  Recording, large_session, levels_session, lobby_session, printed_in, recordings_in, seed_1,
+  seed_1_solution, seed_1_with_answer, seed_6124_solution,
+}
 
 fn with_tool(scene: fn()) { scenarios.run(main, autostart: false, scene) }
 
@@ -25,9 +13,23 @@ fn refusal(message: Str) -> CommandResult {
   CommandResult { exit_code: 2, stderr: "hotel: {message} (see --help)\n" }
 }
 
+// The files that standard error names.
+fn saved_names(stderr: Str) -> List<Text> {
+  stderr.replace(",", "").words().filter(word => word.ends_with(".svg")).map(word => Text(word))
+}
+
+// Runs each of a session's commands, on a machine of its own.
+fn replay(session: Str) {
+  recordings = recordings_in(session)
+  options = each(recordings.keys())
+  Recording { stdout, stderr } = recordings[options]
+  expect run_command(options) == CommandResult { stdout, stderr }
+  for name in saved_names(stderr) { expect read_file("club/{name}") is not none }
+}
+
 test "a seed always gives the same puzzle" with scenarios {
   with_tool(() => {
-    expect run_command("--seed 1 --answer") == CommandResult { stdout: seed_1 }
+    expect run_command("--seed 1 --answer") == CommandResult { stdout: seed_1_with_answer }
   })
 }
 
@@ -42,40 +44,29 @@ test "the default number of pictures stays as it is" with scenarios {
 
 test "the answer is printed only if it's asked for" with scenarios {
   with_tool(() => {
-    expect run_command("--seed 1") == CommandResult { stdout: seed_1.cut_text("\nAnswer").0 }
+    expect run_command("--seed 1") == CommandResult { stdout: seed_1 }
   })
 }
 
 test "the solution is printed last, after any answer" with scenarios {
   with_tool(() => {
-    puzzle = seed_1.cut_text("\nAnswer").0
     expect run_command("--seed 1 --solution")
-      == CommandResult { stdout: "{puzzle}\n{seed_1_solution}" }
-    expect run_command("--seed 1 --solution --answer").stdout == "{seed_1}\n{seed_1_solution}"
+      == CommandResult { stdout: "{seed_1}\n{seed_1_solution}" }
+    expect run_command("--seed 1 --solution --answer").stdout
+      == "{seed_1_with_answer}\n{seed_1_solution}"
   })
 }
 
 test "a hard puzzle's solution has hints" with scenarios {
   with_tool(() => {
-    puzzle = large.split_text("----\n").get(2) else panic("the puzzle is missing")
+    puzzle = printed_in(large_session, "--rooms 10 --pictures 2 --seed 6124 --out club")
     result = run_command("--rooms 10 --pictures 2 --seed 6124 --solution --out club")
     expect result.exit_code == 0 and result.stdout == "{puzzle}\n{seed_6124_solution}"
   })
 }
 
 test "--level counts up from the seed, and after the largest comes 0" with scenarios {
-  with_tool(() => {
-    cases = [
-      "--seed 1 --level easy --answer --solution --out club",
-      "--seed 4294967295 --level hard",
-      "--rooms 10 --pictures 3 --seed 3 --level medium --solution --out club",
-      "--rooms 10 --pictures 2 --seed 240 --level easy",
-    ]
-
-    index = each(0..cases.size)
-    result = run_command(cases[index])
-    expect result.exit_code == 0 and result.stdout == by_level.split_text("----\n").get(index)
-  })
+  with_tool(() => replay(levels_session))
 }
 
 test "with --level, files have the seed that was found, and differ only in the command"
@@ -101,27 +92,7 @@ test "any other level is refused" with scenarios {
 
 test "--lobby hangs the picture, and the command has it between the seed and any level"
     with scenarios {
-  with_tool(() => {
-    cases = [
-      ("--seed 1 --lobby bell --answer --out club", "hotel-5-3-1-bell-sheet.svg"),
-      ("--seed 1 --lobby moon", ""),
-      ("--seed 5 --lobby sun --answer", ""),
-      ("--rooms 3 --seed 1 --lobby fish", ""),
-      ("--seed 1 --level easy --lobby tree --answer --solution", ""),
-      (
-        "--lobby moon --rooms 10 --pictures 4 --seed 4294967200 --level medium --solution --out club",
-        "hotel-10-4-4294967207-moon-solution.svg",
-      ),
-      ("--seed 1 --lobby sun --answer --solution --out club", "hotel-5-3-1-sun-solution.svg"),
-      ("--seed 2 --lobby bell --out club", "hotel-5-3-2-bell-key-2.svg"),
-    ]
-
-    index = each(0..cases.size)
-    (options, page) = cases[index]
-    result = run_command(options)
-    expect result.exit_code == 0 and result.stdout == by_lobby.split_text("----\n").get(index)
-    expect result.stderr.contains(page)
-  })
+  with_tool(() => replay(lobby_session))
 }
 
 test "if the lobby has the picture already, the files differ only in name and command"
@@ -143,7 +114,7 @@ test "--lobby has no use for the names without a picture" with scenarios {
   with_tool(() => {
     _ = run_command("--seed 2 --out club/hotel-5-3-1-key.svg")
     expect run_command("--seed 1 --lobby moon --out club") == CommandResult {
-      stdout: by_lobby.split_text("----\n").get(1) else panic("the puzzle is missing"),
+      stdout: printed_in(lobby_session, "--seed 1 --lobby moon"),
       stderr: "saved hotel-5-3-1-moon-sheet.svg and hotel-5-3-1-moon-key.svg\n",
     }
   })
@@ -201,7 +172,7 @@ test "a reader that goes away ends the tool with 141" with scenarios {
 test "--out makes the folder, saves the pictures, and prints the same puzzle" with scenarios {
   with_tool(() => {
     expect run_command("--seed 1 --answer --out club/may") == CommandResult {
-      stdout: seed_1,
+      stdout: seed_1_with_answer,
       stderr: "saved hotel-5-3-1-sheet.svg and hotel-5-3-1-key.svg\n",
     }
 
@@ -226,23 +197,7 @@ test "a large puzzle is saved as several pages, and each file is named" with sce
 }
 
 test "large puzzles print what they always have, and take more pages" with scenarios {
-  with_tool(() => {
-    cases = [
-      ("--rooms 7 --pictures 2 --seed 1", "hotel-7-2-1-sheet-2.svg"),
-      ("--rooms 10 --pictures 2 --seed 146", "hotel-10-2-146-key-2.svg"),
-      ("--rooms 10 --pictures 2 --seed 6124", "hotel-10-2-6124-sheet-2.svg"),
-      ("--rooms 10 --pictures 6 --seed 342821 --answer", "hotel-10-6-342821-key-2.svg"),
-      ("--rooms 10 --pictures 2 --seed 54", "hotel-10-2-54-sheet.svg"),
-      ("--rooms 9 --pictures 3 --seed 908065 --answer", "hotel-9-3-908065-key-3.svg"),
-      ("--rooms 10 --pictures 2 --seed 133 --answer", "hotel-10-2-133-key-2.svg"),
-    ]
-
-    index = each(0..cases.size)
-    (options, page) = cases[index]
-    result = run_command("{options} --out club")
-    expect result.exit_code == 0 and result.stdout == large.split_text("----\n").get(index)
-    expect result.stderr.contains(page) and read_file("club/{page}") is not none
-  })
+  with_tool(() => replay(large_session))
 }
 
 test "saving a puzzle again replaces its files" with scenarios {
@@ -335,7 +290,7 @@ test "an earlier key with the same pictures is replaced" with scenarios {
   with_tool(() => {
     write_file("club/hotel-5-3-1-key.svg", earlier_key(:moon))
     expect run_command("--seed 1 --out club") == CommandResult {
-      stdout: seed_1.cut_text("\nAnswer").0,
+      stdout: seed_1,
       stderr: "saved hotel-5-3-1-sheet.svg and hotel-5-3-1-key.svg\n",
     }
 
@@ -367,7 +322,7 @@ test "whatever is saved in one folder, a page is replaced only by one of the sam
       expect result.exit_code == 0
 
       printed = result.stdout.cut_text("\nhotel --").0
-      for name in result.stderr.replace(",", "").words().filter(word => word.ends_with(".svg")) {
+      for name in saved_names(result.stderr) {
         expect puzzles.get_or_insert(name, printed) == printed
         pages[name] = read_file("club/{name}") else panic("the page wasn't saved")
       }

@@ -1,3 +1,5 @@
+$ hotel --rooms 7 --pictures 2 --seed 1 --out club
+saved hotel-7-2-1-sheet.svg, hotel-7-2-1-sheet-2.svg, hotel-7-2-1-key.svg, hotel-7-2-1-key-2.svg, hotel-7-2-1-key-3.svg and hotel-7-2-1-key-4.svg
 Map the Endless Hotel
 
 The hotel seems to go on forever, but it has just 7 rooms, counting the lobby.
@@ -35,7 +37,8 @@ Lobby  _____    _____        _____
 To match the key, call the first new room in the diaries 101, and so on.
 
 hotel --rooms 7 --pictures 2 --seed 1
-----
+$ hotel --rooms 10 --pictures 2 --seed 146 --out club
+saved hotel-10-2-146-sheet.svg, hotel-10-2-146-sheet-2.svg, hotel-10-2-146-sheet-3.svg, hotel-10-2-146-key.svg, hotel-10-2-146-key-2.svg, hotel-10-2-146-key-3.svg and hotel-10-2-146-key-4.svg
 Map the Endless Hotel
 
 The hotel seems to go on forever, but it has just 10 rooms, counting the lobby.
@@ -91,7 +94,8 @@ Lobby  _____    _____        _____
 To match the key, call the first new room in the diaries 101, and so on.
 
 hotel --rooms 10 --pictures 2 --seed 146
-----
+$ hotel --rooms 10 --pictures 2 --seed 6124 --out club
+saved hotel-10-2-6124-sheet.svg, hotel-10-2-6124-sheet-2.svg, hotel-10-2-6124-sheet-3.svg, hotel-10-2-6124-key.svg, hotel-10-2-6124-key-2.svg, hotel-10-2-6124-key-3.svg, hotel-10-2-6124-key-4.svg, hotel-10-2-6124-key-5.svg and hotel-10-2-6124-key-6.svg
 Map the Endless Hotel
 
 The hotel seems to go on forever, but it has just 10 rooms, counting the lobby.
@@ -153,7 +157,8 @@ Lobby  _____    _____        _____
 To match the key, call the first new room in the diaries 101, and so on.
 
 hotel --rooms 10 --pictures 2 --seed 6124
-----
+$ hotel --rooms 10 --pictures 6 --seed 342821 --answer --out club
+saved hotel-10-6-342821-sheet.svg, hotel-10-6-342821-sheet-2.svg, hotel-10-6-342821-key.svg, hotel-10-6-342821-key-2.svg and hotel-10-6-342821-key-3.svg
 Map the Endless Hotel
 
 The hotel seems to go on forever, but it has just 10 rooms, counting the lobby.
@@ -213,7 +218,8 @@ Edith    Lobby 103 102 107 107 107
 Femi     Lobby 103 102 107 102 108 102
 Greta    Lobby 101 105 102 107 102 108 109 102
 Hugo     Lobby 101 105 102 107 102 107 102 108 109 106 104 102
-----
+$ hotel --rooms 10 --pictures 2 --seed 54 --out club
+saved hotel-10-2-54-sheet.svg, hotel-10-2-54-sheet-2.svg, hotel-10-2-54-key.svg, hotel-10-2-54-key-2.svg, hotel-10-2-54-key-3.svg and hotel-10-2-54-key-4.svg
 Map the Endless Hotel
 
 The hotel seems to go on forever, but it has just 10 rooms, counting the lobby.
@@ -265,7 +271,8 @@ Lobby  _____    _____        _____
 To match the key, call the first new room in the diaries 101, and so on.
 
 hotel --rooms 10 --pictures 2 --seed 54
-----
+$ hotel --rooms 9 --pictures 3 --seed 908065 --answer --out club
+saved hotel-9-3-908065-sheet.svg, hotel-9-3-908065-sheet-2.svg, hotel-9-3-908065-key.svg, hotel-9-3-908065-key-2.svg and hotel-9-3-908065-key-3.svg
 Map the Endless Hotel
 
 The hotel seems to go on forever, but it has just 9 rooms, counting the lobby.
@@ -326,7 +333,8 @@ Dev      Lobby 101 102 101 103 104 105 106 108 101 102
 Edith    Lobby 102 101 102 101 103 104 105 106 108 107 103 104
 Femi     Lobby 101 102 101 102 101 102 101 103 104 105 101 102
 Greta    Lobby 102 102 102 102 102 102 101 103 104 107 102 102
-----
+$ hotel --rooms 10 --pictures 2 --seed 133 --answer --out club
+saved hotel-10-2-133-sheet.svg, hotel-10-2-133-sheet-2.svg, hotel-10-2-133-key.svg, hotel-10-2-133-key-2.svg, hotel-10-2-133-key-3.svg and hotel-10-2-133-key-4.svg
 Map the Endless Hotel
 
 The hotel seems to go on forever, but it has just 10 rooms, counting the lobby.

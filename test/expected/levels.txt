@@ -1,3 +1,5 @@
+$ hotel --seed 1 --level easy --answer --solution --out club
+saved hotel-5-3-2-sheet.svg, hotel-5-3-2-key.svg, hotel-5-3-2-key-2.svg and hotel-5-3-2-solution.svg
 Map the Endless Hotel
 
 The hotel seems to go on forever, but it has just 5 rooms, counting the lobby.
@@ -67,7 +69,7 @@ Basil#4: 103 -red-> 101, forced
   not new: too many rooms
 Edith#6: Lobby -blue-> Lobby, forced
   not new: too many rooms
-----
+$ hotel --seed 4294967295 --level hard
 Map the Endless Hotel
 
 The hotel seems to go on forever, but it has just 5 rooms, counting the lobby.
@@ -94,7 +96,8 @@ Lobby  _____    _____        _____
 To match the key, call the first new room in the diaries 101, and so on.
 
 hotel --rooms 5 --pictures 3 --seed 3 --level hard
-----
+$ hotel --rooms 10 --pictures 3 --seed 3 --level medium --solution --out club
+saved hotel-10-3-3-sheet.svg, hotel-10-3-3-sheet-2.svg, hotel-10-3-3-key.svg, hotel-10-3-3-key-2.svg, hotel-10-3-3-key-3.svg, hotel-10-3-3-key-4.svg, hotel-10-3-3-solution.svg and hotel-10-3-3-solution-2.svg
 Map the Endless Hotel
 
 The hotel seems to go on forever, but it has just 10 rooms, counting the lobby.
@@ -213,7 +216,7 @@ Ines#5: 106 -red-> 101, forced
   not 106: Ines#8 sees the wrong picture
   not 109: Ines#10 sees the wrong picture
   not new: too many rooms
-----
+$ hotel --rooms 10 --pictures 2 --seed 240 --level easy
 Map the Endless Hotel
 
 The hotel seems to go on forever, but it has just 10 rooms, counting the lobby.

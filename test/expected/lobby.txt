@@ -1,3 +1,5 @@
+$ hotel --seed 1 --lobby bell --answer --out club
+saved hotel-5-3-1-bell-sheet.svg and hotel-5-3-1-bell-key.svg
 Map the Endless Hotel
 
 The hotel seems to go on forever, but it has just 5 rooms, counting the lobby.
@@ -35,7 +37,7 @@ Lobby  bell     101          104
 Ada      Lobby 101 102 103
 Basil    Lobby 101 103 101 103 104 103 104 104 104
 Cleo     Lobby 104 103 101 103 101 102 Lobby 104 104
-----
+$ hotel --seed 1 --lobby moon
 Map the Endless Hotel
 
 The hotel seems to go on forever, but it has just 5 rooms, counting the lobby.
@@ -60,7 +62,7 @@ Lobby  _____    _____        _____
 To match the key, call the first new room in the diaries 101, and so on.
 
 hotel --rooms 5 --pictures 3 --seed 1 --lobby moon
-----
+$ hotel --seed 5 --lobby sun --answer
 Map the Endless Hotel
 
 The hotel seems to go on forever, but it has just 5 rooms, counting the lobby.
@@ -100,7 +102,7 @@ Ada      Lobby 101 102 103 Lobby
 Basil    Lobby 101 104 103 Lobby 101
 Cleo     Lobby 101 102 101 102 103 101 104
 Dev      Lobby Lobby Lobby Lobby Lobby 101 102 101 104 Lobby 101
-----
+$ hotel --rooms 3 --seed 1 --lobby fish
 Map the Endless Hotel
 
 The hotel seems to go on forever, but it has just 3 rooms, counting the lobby.
@@ -121,7 +123,7 @@ Lobby  _____    _____        _____
 To match the key, call the first new room in the diaries 101, and so on.
 
 hotel --rooms 3 --pictures 2 --seed 1 --lobby fish
-----
+$ hotel --seed 1 --level easy --lobby tree --answer --solution
 Map the Endless Hotel
 
 The hotel seems to go on forever, but it has just 5 rooms, counting the lobby.
@@ -191,7 +193,8 @@ Basil#4: 103 -red-> 101, forced
   not new: too many rooms
 Edith#6: Lobby -blue-> Lobby, forced
   not new: too many rooms
-----
+$ hotel --lobby moon --rooms 10 --pictures 4 --seed 4294967200 --level medium --solution --out club
+saved hotel-10-4-4294967207-moon-sheet.svg, hotel-10-4-4294967207-moon-sheet-2.svg, hotel-10-4-4294967207-moon-key.svg, hotel-10-4-4294967207-moon-key-2.svg, hotel-10-4-4294967207-moon-key-3.svg, hotel-10-4-4294967207-moon-solution.svg and hotel-10-4-4294967207-moon-solution-2.svg
 Map the Endless Hotel
 
 The hotel seems to go on forever, but it has just 10 rooms, counting the lobby.
@@ -290,7 +293,8 @@ Edith#8: 109 -blue-> 105, forced
 Femi#3: 108 -blue-> Lobby, forced
   not 109: Femi#4 sees the wrong picture
   not new: too many rooms
-----
+$ hotel --seed 1 --lobby sun --answer --solution --out club
+saved hotel-5-3-1-sun-sheet.svg, hotel-5-3-1-sun-key.svg and hotel-5-3-1-sun-solution.svg
 Map the Endless Hotel
 
 The hotel seems to go on forever, but it has just 5 rooms, counting the lobby.
@@ -356,7 +360,8 @@ Cleo#1: Lobby -blue-> 104, what-if
 Cleo#7: 102 -red-> Lobby, forced
   not 102: Cleo#8 sees the wrong picture
   not new: too many rooms
-----
+$ hotel --seed 2 --lobby bell --out club
+saved hotel-5-3-2-bell-sheet.svg, hotel-5-3-2-bell-key.svg and hotel-5-3-2-bell-key-2.svg
 Map the Endless Hotel
 
 The hotel seems to go on forever, but it has just 5 rooms, counting the lobby.
