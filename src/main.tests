@@ -13,6 +13,9 @@ fn refusal(message: Str) -> CommandResult {
   CommandResult { exit_code: 2, stderr: "hotel: {message} (see --help)\n" }
 }
 
+// A page can't be saved where a folder has its name. Writing a file inside makes the folder.
+fn put_folder_in_the_way(path: Str) { write_file("{path}/note.txt", "This folder is in the way.") }
+
 // The files that standard error names.
 fn saved_names(stderr: Str) -> List<Text> {
   stderr.replace(",", "").words().filter(word => word.ends_with(".svg")).map(word => Text(word))
@@ -112,7 +115,7 @@ test "if the lobby has the picture already, the files differ only in name and co
 
 test "--lobby has no use for the names without a picture" with scenarios {
   with_tool(() => {
-    _ = run_command("--seed 2 --out club/hotel-5-3-1-key.svg")
+    put_folder_in_the_way("club/hotel-5-3-1-key.svg")
     expect run_command("--seed 1 --lobby moon --out club") == CommandResult {
       stdout: printed_in(lobby_session, "--seed 1 --lobby moon"),
       stderr: "saved hotel-5-3-1-moon-sheet.svg and hotel-5-3-1-moon-key.svg\n",
@@ -232,7 +235,7 @@ test "a save that fails partway leaves another picture's pages as they were" wit
 
     names = ["sheet", "key", "key-2"].map(page => "club/hotel-5-3-2-bell-{page}.svg")
     before = names.map(name => read_file(name))
-    _ = run_command("--seed 1 --out club/hotel-5-3-2-sun-key-2.svg")
+    put_folder_in_the_way("club/hotel-5-3-2-sun-key-2.svg")
     expect run_command("--seed 2 --lobby sun --out club") == CommandResult {
       exit_code: 1,
       stderr: "saved hotel-5-3-2-sun-key.svg\nhotel: \"club/hotel-5-3-2-sun-key-2.svg\": it's a folder\n",
@@ -334,34 +337,37 @@ test "whatever is saved in one folder, a page is replaced only by one of the sam
 
 test "no sheet is saved without its key" with scenarios {
   with_tool(() => {
-    expect run_command("--seed 2 --out club/hotel-5-3-1-key.svg").exit_code == 0
+    put_folder_in_the_way("club/hotel-5-3-1-key.svg")
     expect run_command("--seed 1 --out club").exit_code == 1
     expect read_file("club/hotel-5-3-1-sheet.svg") is none
   })
 }
 
-test "a page that can't be saved is named, after those that were, and no more are" with scenarios {
-  with_tool(() => {
-    in_order: List<Text> =
-      ["key", "key-2", "key-3", "key-4", "sheet", "sheet-2"].map(page => "hotel-7-2-1-{page}.svg")
-    blocked = each(0..in_order.size)
-    _ = run_command("--seed 1 --out club/{in_order[blocked]}")
-    result = run_command("--rooms 7 --pictures 2 --seed 1 --out club")
-    expect result.exit_code == 1 and result.stdout == ""
+// Blocks each page in turn. Just those before it have to be saved and named, and then it's named.
+fn expect_saved_in_order(options: Str, stem: Str, pages: [Str]) {
+  names: List<Text> = pages.map(page => "{stem}-{page}.svg")
+  blocked = each(0..names.size)
+  put_folder_in_the_way("club/{names[blocked]}")
+  result = run_command("{options} --out club")
+  expect result.exit_code == 1 and result.stdout == ""
 
-    (saved, some(failure)) = result.stderr.cut_text("hotel: ") else panic("nothing was reported")
-    expect failure.contains(in_order[blocked])
-    expect saved.is_empty() == (blocked == 0)
-    for index, name in in_order {
-      expect (read_file("club/{name}") is not none) == (index < blocked)
-      expect saved.contains(name) == (index < blocked)
-    }
-  })
+  (saved, some(failure)) = result.stderr.cut_text("hotel: ") else panic("nothing was reported")
+  expect failure.contains(names[blocked])
+  expect saved.is_empty() == (blocked == 0)
+  for index, name in names {
+    expect (read_file("club/{name}") is not none) == (index < blocked)
+    expect saved.contains(name) == (index < blocked)
+  }
+}
+
+test "a page that can't be saved is named, after those that were, and no more are" with scenarios {
+  pages = ["key", "key-2", "key-3", "key-4", "sheet", "sheet-2"]
+  with_tool(() => expect_saved_in_order("--rooms 7 --pictures 2 --seed 1", "hotel-7-2-1", pages))
 }
 
 test "no page of the sheet is saved if a folder is in the way of the key's second" with scenarios {
   with_tool(() => {
-    _ = run_command("--seed 1 --out club/hotel-10-2-146-key-2.svg")
+    put_folder_in_the_way("club/hotel-10-2-146-key-2.svg")
     expect run_command("--rooms 10 --pictures 2 --seed 146 --out club") == CommandResult {
       exit_code: 1,
       stderr: "saved hotel-10-2-146-key.svg\nhotel: \"club/hotel-10-2-146-key-2.svg\": it's a folder\n",
@@ -372,26 +378,14 @@ test "no page of the sheet is saved if a folder is in the way of the key's secon
 }
 
 test "the solution is saved after the key and before the sheet" with scenarios {
-  with_tool(() => {
-    in_order: List<Text> =
-      ["key-4", "solution", "solution-2", "sheet"].map(page => "hotel-10-2-146-{page}.svg")
-    blocked = each(0..in_order.size)
-    _ = run_command("--seed 1 --out club/{in_order[blocked]}")
-    result = run_command("--rooms 10 --pictures 2 --seed 146 --solution --out club")
-    expect result.exit_code == 1 and result.stdout == ""
-
-    (saved, some(failure)) = result.stderr.cut_text("hotel: ") else panic("nothing was reported")
-    expect failure.contains(in_order[blocked])
-    for index, name in in_order {
-      expect (read_file("club/{name}") is not none) == (index < blocked)
-      expect saved.contains(name) == (index < blocked)
-    }
-  })
+  options = "--rooms 10 --pictures 2 --seed 146 --solution"
+  pages = ["key", "key-2", "key-3", "key-4", "solution", "solution-2", "sheet"]
+  with_tool(() => expect_saved_in_order(options, "hotel-10-2-146", pages))
 }
 
 test "the key is saved, and no sheet is, if a folder is in the way of the solution" with scenarios {
   with_tool(() => {
-    _ = run_command("--seed 1 --out club/hotel-5-3-2-solution.svg")
+    put_folder_in_the_way("club/hotel-5-3-2-solution.svg")
     expect run_command("--seed 1 --level easy --solution --out club") == CommandResult {
       exit_code: 1,
       stderr: "saved hotel-5-3-2-key.svg and hotel-5-3-2-key-2.svg\n"
