@@ -32,3 +32,8 @@ pub fn recordings_in(session: Str) -> Map<Text, Recording> {
 pub fn printed_in(session: Str, options: Str) -> Text {
   recordings_in(session).get(options)?.stdout else panic("the command wasn't recorded")
 }
+
+// The files that standard error names.
+pub fn saved_names(stderr: Str) -> List<Text> {
+  stderr.replace(",", "").words().filter(word => word.ends_with(".svg")).map(word => Text(word))
+}
