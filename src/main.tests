@@ -37,8 +37,13 @@ test "options out of range are refused" with scenarios {
     expect run_command("--rooms {each(2, 11)}") == refusal("--rooms must be 3 to 10")
     expect run_command("--pictures 1") == refusal("--pictures must be 2 to 6")
     expect run_command("--rooms 9 --pictures 7") == refusal("--pictures must be 2 to 6")
-    expect run_command("--pictures 5") == refusal("there have to be fewer pictures than rooms")
-    expect run_command("--seed -1") == refusal("--seed must be from 0 to 4294967295")
+    for options in ["--pictures 5", "--rooms 4 --pictures 4"] {
+      expect run_command(options) == refusal("there have to be fewer pictures than rooms")
+    }
+
+    for options in ["--seed -1", "--seed 4294967296"] {
+      expect run_command(options) == refusal("--seed must be from 0 to 4294967295")
+    }
   })
 }
 

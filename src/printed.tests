@@ -2,8 +2,8 @@
 import server/scenarios { CommandResult, read_file, run_command }
 import ./main { with_tool }
 import ./recordings {
-  Recording, large_session, levels_session, lobby_session, printed_in, recordings_in, saved_names,
-  seed_1, seed_1_solution, seed_1_with_answer, seed_6124_solution,
+  Recording, extremes_session, large_session, levels_session, lobby_session, printed_in,
+  recordings_in, saved_names, seed_1, seed_1_solution, seed_1_with_answer, seed_6124_solution,
 }
 
 test "a seed always gives the same puzzle" with scenarios {
@@ -35,13 +35,18 @@ test "a hard puzzle's solution has hints" with scenarios {
   })
 }
 
-// Runs each of a session's commands, on a machine of its own.
+// Runs each of a session's commands, on a machine of its own. One that saves ends with its folder.
 fn replay(session: Str) {
   recordings = recordings_in(session)
   options = each(recordings.keys())
   Recording { stdout, stderr } = recordings[options]
   expect run_command(options) == CommandResult { stdout, stderr }
-  for name in saved_names(stderr) { expect read_file("club/{name}") is not none }
+  folder = options.cut_last(' ').1 else panic("a command has no options")
+  for name in saved_names(stderr) { expect read_file("{folder}/{name}") is not none }
+}
+
+test "the first seed and the last print what they always have" with scenarios {
+  with_tool(() => replay(extremes_session))
 }
 
 test "large puzzles print what they always have, and take more pages" with scenarios {

@@ -11,6 +11,7 @@ pub const seed_6124_solution: Str = embed "../test/expected/seed-6124-solution.t
 
 // Each of these reads like a session at a terminal. After a command come the names of any files
 // that it saved, and then what it printed.
+pub const extremes_session: Str = embed "../test/expected/extremes.txt"
 pub const large_session: Str = embed "../test/expected/large.txt"
 pub const levels_session: Str = embed "../test/expected/levels.txt"
 pub const lobby_session: Str = embed "../test/expected/lobby.txt"

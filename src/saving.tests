@@ -2,7 +2,9 @@
 import server/scenarios { CommandResult, check_concurrent, read_file, run_command, write_file }
 import ./main { with_tool }
 import ./puzzle { Level }
-import ./recordings { lobby_session, printed_in, saved_names, seed_1, seed_1_with_answer }
+import ./recordings {
+  extremes_session, lobby_session, printed_in, saved_names, seed_1, seed_1_with_answer,
+}
 
 // The files and their names.
 
@@ -85,6 +87,19 @@ test "saving a puzzle again replaces its files" with scenarios {
     for name in ["hotel-5-3-1-key.svg", "hotel-5-3-1-sheet.svg"] {
       expect read_file("club/{name}") is some(svg) and read_file("whole/{name}") == svg
     }
+  })
+}
+
+test "saving again without --solution leaves the earlier solution as it was" with scenarios {
+  with_tool(() => {
+    _ = run_command("--rooms 3 --seed 0 --answer --solution -o club/may")
+    earlier = read_file("club/may/hotel-3-2-0-solution.svg") else panic("it wasn't saved")
+    expect run_command("--rooms 3 --seed 0 -o club/may") == CommandResult {
+      stdout: printed_in(extremes_session, "--rooms 3 --seed 0 -o club/may"),
+      stderr: "saved hotel-3-2-0-sheet.svg and hotel-3-2-0-key.svg\n",
+    }
+
+    expect read_file("club/may/hotel-3-2-0-solution.svg") == earlier
   })
 }
 
@@ -205,6 +220,7 @@ test "a folder that can't be made is reported, and nothing is printed" with scen
     write_file("club", "a file")
     result = run_command("--out club")
     expect result.exit_code == 1 and result.stdout == "" and result.stderr.starts_with("hotel: ")
+    expect result.stderr.contains("folder")
   })
 }
 
