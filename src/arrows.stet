@@ -134,6 +134,9 @@ pub fn Arrow.point(self, t: F64) -> Point {
   a.mix(b, t).mix(middle, t).mix(middle.mix(c.mix(d, t), t), t)
 }
 
+// Points along the whole curve, close enough together to stand for it.
+pub fn Arrow.points(self) -> List<Point> { List.filled_by(41, step => @point(F64(step) / 40.0)) }
+
 pub fn Arrow.line(self, color: Str, thickness: F64) -> Html {
   [a, b, c, d] = @curve
   """
@@ -148,21 +151,21 @@ fn Arrow.barbs(self) -> (Point, Point) {
   (base + side, base - side)
 }
 
-pub fn Arrow.door_bounds(self, rooms: Ring) -> Bounds {
-  rooms.door_bounds(@from, @angle, @door_scale)
-}
-
-pub fn Arrow.head_bounds(self) -> Bounds {
+// Around the door, and around the arrowhead.
+pub fn Arrow.end_bounds(self, rooms: Ring) -> [Bounds; 2] {
   (one, other) = @barbs()
-  Bounds.of_triangle(@tip, one, other)
+  [rooms.door_bounds(@from, @angle, @door_scale), Bounds.of_triangle(@tip, one, other)]
 }
 
-pub fn Arrow.head(self, color: Str) -> Html {
+fn Arrow.head(self, color: Str) -> Html {
   (one, other) = @barbs()
   """
     <path d="M{pair(@tip)}L{pair(one)} {pair(other)}z" fill="{color}"/>
     """
 }
+
+// The arrow in gray, without its door.
+pub fn Arrow.faint(self) -> Html { Html.join([@line(art.faint, 1.5), @head(art.faint)]) }
 
 // The arrow in its door's color, with the door.
 pub fn Arrow.bold(self, rooms: Ring) -> Html {

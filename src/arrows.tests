@@ -49,7 +49,7 @@ fn expect_clear_arrows(hotel: Hotel) {
     // An arrow that crossed another's door or head would seem to start or end there.
     path = line + [arrow.curve[3].mix(arrow.tip, 0.5), arrow.tip]
     for other in arrows[..at] + arrows[at + 1..] {
-      for bounds in [other.door_bounds(rooms), other.head_bounds()] {
+      for bounds in other.end_bounds(rooms) {
         expect not path.any(point => bounds.overlaps(Bounds.around(point, 0.0, 0.0)))
       }
     }

@@ -26,7 +26,7 @@ const least_rooms_for_wide_map = 7
 const least_scale = 0.88
 
 // A room's name has to print at 6 points. The rest allows for rounding in the file.
-const least_name_size = 6.05 * page.point
+const least_name_size = 6.05 * page.units_per_point
 
 // Returns an SVG file for each page.
 pub fn svgs(made: Puzzle, recipe: Recipe) -> List<Text> {
@@ -96,7 +96,7 @@ fn diary_panel(
   page_scale: F64,
 ) -> Block {
   rooms = legible_ring(answer, panel_width)
-  point = page.point / (page_scale * map_scale(rooms, panel_width))
+  units_per_point = page.units_per_point / (page_scale * map_scale(rooms, panel_width))
   route = answer.route(diary.doors())
   (steps_per_line, strip_scale) = strip_layout(diary.steps.size)
   solved = strip.draw(diary, steps_per_line, steps => label(room_name(route[steps]), caption_size))
@@ -107,7 +107,7 @@ fn diary_panel(
 
   parts = [
     heading("{guest}'s walk"),
-    fitted(rooms, trace.draw(answer, all_arrows, diary, rooms, point), panel_width),
+    fitted(rooms, trace.draw(answer, all_arrows, diary, rooms, units_per_point), panel_width),
     at(corner, solved, scale: strip_scale),
   ]
 

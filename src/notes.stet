@@ -2,10 +2,10 @@
 // in words, so it can stand wherever there's space.
 import markup
 import vectors { vec2 }
-import ./arrows { Arrow }
 import ./art { Point, at, color, label, number }
 import ./bounds { Bounds }
 import ./hotel { Door }
+import ./step_numbers { NumberedArrow }
 import ./wording { room_name }
 
 // A note has a room's name in it, which has to print at 6 points. The rest allows for rounding.
@@ -33,18 +33,18 @@ pub data Note { lines: List<Text>, door: Door, place: Point, text_size: F64 }
 
 // What's on a map already. A note covers a piece of an arrow's line only if there's no other space,
 // and never covers the rest.
-pub data Drawn { map: Bounds, in_use: List<Bounds>, arrow_lines: List<Bounds> }
+pub data Drawn { map: Bounds, keep_clear: List<Bounds>, arrow_lines: List<Bounds> }
 
-// Makes a note for each arrow and its steps, or several if there are many. `point` is the length on
-// the map that prints as one point.
-pub fn lay_out(crowded: [(Arrow, List<Int>)], take drawn: Drawn, point: F64) -> List<Note> {
+// Makes a note for each arrow's steps, or several if there are many. `units_per_point` is the
+// length on the map that prints as one point.
+pub fn lay_out(crowded: [NumberedArrow], take drawn: Drawn, units_per_point: F64) -> List<Note> {
   var placed = List<Note>()
 
   // The longest go first, since there are fewest places for them.
-  for (arrow, steps) in crowded.sorted_by(((_, steps)) => -steps.size) {
-    for some_steps in steps.chunks(most_steps) {
-      note = place(some_steps, arrow, drawn, point)
-      drawn.in_use.push(note.bounds())
+  for numbered in crowded.sorted_by(each => -each.steps.size) {
+    for steps in numbered.steps.chunks(most_steps) {
+      note = place(NumberedArrow { ..numbered, steps }, drawn, units_per_point)
+      drawn.keep_clear.push(note.bounds())
       placed.push(note)
     }
   }
@@ -53,26 +53,26 @@ pub fn lay_out(crowded: [(Arrow, List<Int>)], take drawn: Drawn, point: F64) -> 
 }
 
 // Puts the note as near its arrow as there's space.
-fn place(steps: [Int], arrow: Arrow, drawn: Drawn, point: F64) -> Note {
+fn place(numbered: NumberedArrow, drawn: Drawn, units_per_point: F64) -> Note {
   note = Note {
-    lines: words(steps, arrow),
-    door: arrow.door,
+    lines: words(numbered),
+    door: numbered.arrow.door,
     place: vec2(0.0, 0.0),
-    text_size: points * point,
+    text_size: points * units_per_point,
   }
 
-  middle = arrow.point(0.5)
-  free = grid(drawn.map.high - vec2(edge, edge).scale(point) - note.bounds().high)
-    .filter(spot => note.is_clear_at(spot, drawn.in_use))
+  middle = numbered.arrow.point(0.5)
+  free = grid(drawn.map.high - vec2(edge, edge).scale(units_per_point) - note.bounds().high)
+    .filter(spot => note.is_clear_at(spot, drawn.keep_clear))
     .sorted_by(spot => (spot - middle).length())
   best = free.first_where(spot => note.is_clear_at(spot, drawn.arrow_lines)) else free.first()
   Note { ..note, place: best else panic("a map has space for all of a walk's notes") }
 }
 
-fn words(steps: [Int], arrow: Arrow) -> List<Text> {
-  heading = "{room_name(arrow.from)}'s {arrow.door} door"
-  noun = if steps.size == 1 { "step" } else { "steps" }
-  numbers = "{noun} {steps.map(step => "{step}").join(",")}"
+fn words(numbered: NumberedArrow) -> List<Text> {
+  heading = "{room_name(numbered.arrow.from)}'s {numbered.arrow.door} door"
+  noun = if numbered.steps.size == 1 { "step" } else { "steps" }
+  numbers = "{noun} {numbered.numbers()}"
   if numbers.size <= letters_per_line { return [heading, numbers] }
 
   comma = numbers[..letters_per_line].find_last(',') else panic("it has several steps")

@@ -12,8 +12,8 @@ const margin = 44.0
 const header_height = 118.0
 const footer_height = 56.0
 
-// One point of type, as printed.
-pub const point = page_width / 210.0 * 25.4 / 72.0
+// The length on a page that prints as one point of type.
+pub const units_per_point = page_width / 210.0 * 25.4 / 72.0
 
 // Left to itself, a browser adds margins and chooses the paper, and so shrinks or splits the page.
 const page_setup: Html = `<style>@page { size: A4; margin: 0 }</style>`

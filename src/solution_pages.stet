@@ -15,7 +15,7 @@ const space_width = 8.0
 const least_scale = 0.91
 
 // Every word has to print at 9 points. The rest allows for rounding in the file.
-const least_size = 9.05 * page.point
+const least_size = 9.05 * page.units_per_point
 const text_size = least_size / least_scale
 
 // Returns an SVG file for each page.

@@ -1,15 +1,10 @@
 import random
+import vectors { vec2 }
 import ./arrows
+import ./hotel { Door }
 import ./page
-import ./samples { doors, longest_diary, ring }
+import ./samples { longest_diary }
 import ./wiring { Scale, wire }
-
-test "each door is numbered with the steps that go through it" {
-  diary = ring().diary(doors("rbrrbb"))
-  route = ring().route(diary.doors())
-  steps = arrows.lay_out(ring()).map(arrow => steps_through(arrow, route, diary))
-  expect "{steps}" == "[[1, 3], [], [4], [2], [], [5, 6]]"
-}
 
 // The longest that a walk can be. It goes round and round, so that one door can have many steps.
 fn circling_walk(edit rng: random.Rng) -> List<Door> {
@@ -25,7 +20,7 @@ fn circling_walk(edit rng: random.Rng) -> List<Door> {
 
 // The map is 400 wide, on a page that's shrunk as far as it may be.
 fn map_scale(rooms: Ring) -> F64 { 400.0 / (2.0 * rooms.reach()) }
-fn largest_point(rooms: Ring) -> F64 { page.point / (0.88 * map_scale(rooms)) }
+fn most_units_per_point(rooms: Ring) -> F64 { page.units_per_point / (0.88 * map_scale(rooms)) }
 
 // The numbers in each text that has nothing else, other than a room's name or the word "steps".
 fn steps_shown(map: Html) -> List<Int> {
@@ -46,7 +41,7 @@ fn expect_each_step_once(scale: Scale, seed: u32) {
   answer = wire(scale, edit rng)
   rooms = Ring { room_count: scale.rooms }
   diary = answer.diary(circling_walk(edit rng))
-  map = draw(answer, arrows.lay_out(answer), diary, rooms, largest_point(rooms))
+  map = draw(answer, arrows.lay_out(answer), diary, rooms, most_units_per_point(rooms))
   expect steps_shown(map).sorted() == List.filled_by(longest_diary, index => index + 1)
 }
 
@@ -65,20 +60,19 @@ test "a map has space for notes on a walk's eight busiest doors" (scale: Scale, 
   diary = answer.diary(circling_walk(edit rng))
   route = answer.route(diary.doors())
   all_arrows = arrows.lay_out(answer)
-  by_steps = all_arrows
-    .map(arrow => (arrow, steps_through(arrow, route, diary)))
-    .filter(((_, steps)) => not steps.is_empty())
-    .sorted_by(((_, steps)) => -steps.size)
+  by_steps = number_arrows(all_arrows, route, diary)
+    .filter(numbered => numbered.is_taken())
+    .sorted_by(numbered => -numbered.steps.size)
 
   rooms = Ring { room_count: scale.rooms }
-  drawn = drawn_so_far(all_arrows, [], rooms)
-  placed = notes.lay_out(by_steps.first_items(8), drawn, largest_point(rooms))
-  expect placed.size == by_steps.first_items(8).sum(((_, steps)) => steps.size.ceil_div(8))
+  drawn = drawn_before_notes(all_arrows, [], rooms)
+  placed = notes.lay_out(by_steps.first_items(8), drawn, most_units_per_point(rooms))
+  expect placed.size == by_steps.first_items(8).sum(numbered => numbered.steps.size.ceil_div(8))
 
   // The walk's heading reaches 8 into the map.
   inside = Bounds.around(vec2(0.0, 0.0), 384.0 / map_scale(rooms), 384.0 / map_scale(rooms))
   for index, note in placed {
-    others = drawn.in_use + placed[..index].map(other => other.bounds())
+    others = drawn.keep_clear + placed[..index].map(other => other.bounds())
     expect inside.holds(note.bounds()) and not others.any(other => other.overlaps(note.bounds()))
   }
 }
