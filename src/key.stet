@@ -4,10 +4,10 @@ import vectors { vec2 }
 import ./arrows { Arrow }
 import ./art { at, framed, label }
 import ./hotel { Diary, Hotel }
-import ./page { Block }
+import ./page { Block, Layout }
 import ./paging
 import ./puzzle { Puzzle, Recipe }
-import ./ring { Ring, usual_name_size }
+import ./ring { Ring, least_name_points, usual_name_size }
 import ./strip
 import ./trace
 import ./wording { guest_name, room_name }
@@ -25,21 +25,22 @@ const least_rooms_for_wide_map = 7
 // rooms, a frame is still 4 mm wide, and the names below a diary's pictures are over 6 points.
 const least_scale = 0.88
 
-// A room's name has to print at 6 points. The rest allows for rounding in the file.
-const least_name_size = 6.05 * page.units_per_point
+const layout = Layout { arrange: in_rows, least_scale }
+const least_name_size = least_name_points * page.units_per_point
 
 // Returns an SVG file for each page.
 pub fn svgs(made: Puzzle, recipe: Recipe) -> List<Text> {
   all_arrows = arrows.lay_out(made.answer)
   var panels: List<Block> = [map_panel(made.answer, all_arrows)]
 
-  // Whether a step's number can be read depends on how far its page is shrunk.
-  scales = page.scales(panels + made.diaries.map(blank_panel), in_rows, least_scale)
+  // Whether a step's number can be read depends on how far its page is shrunk. Badges and notes
+  // take no space of their own, so blank panels give the same scales as the finished ones.
+  scales = layout.scales(panels + made.diaries.map(blank_panel))
   for index, diary in made.diaries {
     panels.push(diary_panel(guest_name(index), diary, made.answer, all_arrows, scales[index + 1]))
   }
 
-  page.svgs("The key", recipe, panels, in_rows, least_scale)
+  layout.svgs("The key", recipe, panels)
 }
 
 fn in_rows(panels: [Block]) -> Block {

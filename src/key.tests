@@ -18,7 +18,7 @@ test "the key has a panel for each diary, which ends with that diary" {
 fn panel_counts(heights: [F64]) -> List<Int> {
   panels = heights.map(height => Block { drawing: "", width: panel_width, height })
   recipe = Recipe { scale: Scale { rooms: 3, pictures: 2 }, seed: 1 }
-  page.svgs("", recipe, panels, in_rows, least_scale).map(file => Int(file.count(`class="panel"`)))
+  layout.svgs("", recipe, panels).map(file => Int(file.count(`class="panel"`)))
 }
 
 test "a walk that fits stays on its page, even if the one that would stand beside it doesn't" {
@@ -43,7 +43,7 @@ test "the longest walk fits on a page by itself" {
   answer = puzzle.make(recipe).answer
   diary = answer.diary(List.filled(longest_diary, Door.red))
   panel = diary_panel("Ada", diary, answer, arrows.lay_out(answer), least_scale)
-  expect page.svgs("", recipe, [panel], in_rows, least_scale).size == 1
+  expect layout.svgs("", recipe, [panel]).size == 1
 }
 
 test "the names below a diary's pictures are 6 points, however long it is" {

@@ -5,11 +5,9 @@ import vectors { vec2 }
 import ./art { Point, at, color, label, number }
 import ./bounds { Bounds }
 import ./hotel { Door }
+import ./ring { least_name_points }
 import ./step_numbers { NumberedArrow }
 import ./wording { room_name }
-
-// A note has a room's name in it, which has to print at 6 points. The rest allows for rounding.
-const points = 6.05
 
 // This many points are kept clear at the map's edge, since the walk's heading reaches over it.
 const edge = 6.0
@@ -58,7 +56,7 @@ fn place(numbered: NumberedArrow, drawn: Drawn, units_per_point: F64) -> Note {
     lines: words(numbered),
     door: numbered.arrow.door,
     place: vec2(0.0, 0.0),
-    text_size: points * units_per_point,
+    text_size: least_name_points * units_per_point,  // It has a room's name in it.
   }
 
   middle = numbered.arrow.point(0.5)

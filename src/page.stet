@@ -12,6 +12,9 @@ const margin = 44.0
 const header_height = 118.0
 const footer_height = 56.0
 
+// All the way from one margin to the other.
+pub const column_width = page_width - 2.0 * margin
+
 // The length on a page that prints as one point of type.
 pub const units_per_point = page_width / 210.0 * 25.4 / 72.0
 
@@ -21,49 +24,45 @@ const page_setup: Html = `<style>@page { size: A4; margin: 0 }</style>`
 // A drawing that's never split between pages. It reaches right and down from the origin.
 pub data Block { drawing: Html, width: F64, height: F64 }
 
-// Returns an SVG file for each page that the blocks need. `arrange` puts one page's blocks
-// together, and they may be shrunk as far as `least_scale` to fit it.
-pub fn svgs(
-  subtitle: Str,
-  recipe: Recipe,
-  blocks: [Block],
-  arrange: fn([Block]) -> Block,
-  least_scale: F64,
-  imprint_size: F64 = 12.0,
-) -> List<Text> {
-  spans = page_spans(blocks, arrange, least_scale)
+// How a document's blocks go on its pages. `arrange` puts one page's blocks together, and they may
+// be shrunk as far as `least_scale` to fit it.
+pub data Layout { arrange: fn([Block]) -> Block, least_scale: F64, imprint_size: F64 = 12.0 }
+
+// Returns an SVG file for each page that the blocks need.
+pub fn Layout.svgs(self, subtitle: Str, recipe: Recipe, blocks: [Block]) -> List<Text> {
+  spans = @page_spans(blocks)
   List.filled_by(spans.size, index => {
-    body = arrange(blocks[spans[index].start..spans[index].end])
-    svg(subtitle, recipe, body, page_number(index + 1, spans.size), imprint_size)
+    body = @arrange(blocks[spans[index].start..spans[index].end])
+    svg(subtitle, recipe, body, page_number(index + 1, spans.size), @imprint_size)
   })
 }
 
 // Returns the scale that `svgs` draws each block at, which is that of its page.
-pub fn scales(blocks: [Block], arrange: fn([Block]) -> Block, least_scale: F64) -> List<F64> {
-  page_spans(blocks, arrange, least_scale).flat_map(span => {
+pub fn Layout.scales(self, blocks: [Block]) -> List<F64> {
+  @page_spans(blocks).flat_map(span => {
     together = blocks[span.start..span.end]
-    List.filled(together.size, scale_to_fit(arrange(together)))
+    List.filled(together.size, scale_to_fit(@arrange(together)))
   })
 }
 
-fn page_spans(blocks: [Block], arrange: fn([Block]) -> Block, least_scale: F64) -> List<Span> {
-  paging.fill(blocks, together => scale_to_fit(arrange(together)) >= least_scale)
+fn Layout.page_spans(self, blocks: [Block]) -> List<Span> {
+  paging.fill(blocks, together => scale_to_fit(@arrange(together)) >= @least_scale)
 }
 
-// Puts each block below the one before.
-pub fn stacked(blocks: [Block], width: F64, gap: F64) -> Block {
+// Puts each block below the one before, in one column.
+pub fn stacked(blocks: [Block], gap: F64) -> Block {
   var parts = List<Html>(), y = 0.0
   for block in blocks {
     parts.push(at(vec2(0.0, y), block.drawing))
     y += block.height + gap
   }
 
-  Block { drawing: Html.join(parts), width, height: y - gap }
+  Block { drawing: Html.join(parts), width: column_width, height: y - gap }
 }
 
 // Only the body is shrunk. The margins aren't, since a printer can't reach the edges.
 fn scale_to_fit(body: Block) -> F64 {
-  across = (page_width - 2.0 * margin) / body.width
+  across = column_width / body.width
   down = (page_height - header_height - footer_height) / body.height
   min(1.0, min(across, down))
 }

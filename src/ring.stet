@@ -11,6 +11,10 @@ import ./wording { room_name }
 pub const room_radius = 48.0
 pub const usual_name_size = 15.0
 
+// Wherever a room's name is in the key, it has to print at 6 points. The rest allows for rounding
+// in the file.
+pub const least_name_points = 6.05
+
 pub data Ring { room_count: Size, name_size: F64 = usual_name_size }
 
 pub fn Ring.radius(self) -> F64 { 70.0 + 24.0 * F64(@room_count) }

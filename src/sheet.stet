@@ -4,13 +4,12 @@ import vectors { vec2 }
 import unicode/wrapping
 import ./art { at, label }
 import ./hotel { Diary }
-import ./page { Block }
+import ./page { Block, Layout, column_width }
 import ./puzzle { Clues, Recipe }
 import ./ring { Ring, room_radius }
 import ./strip
 import ./wording
 
-const width = 760.0
 const name_width = 76.0
 const steps_per_line = 9
 const letters_per_line = 96.0
@@ -20,15 +19,15 @@ const write_in_tip: Text = "The lines under the pictures are for room numbers."
 // At this scale, a picture frame prints 9 mm wide, which is enough to draw in.
 const least_scale = 0.91
 
+const layout = Layout { arrange: page.stacked(_, gap), least_scale }
+
 // Returns an SVG file for each page.
 pub fn svgs(clues: Clues, recipe: Recipe) -> List<Text> {
   var blocks: List<Block> = [instructions_block(clues.room_count)]
   for index, diary in clues.diaries { blocks.push(diary_block(wording.guest_name(index), diary)) }
   blocks.push(map_block(Ring { room_count: clues.room_count }))
-  page.svgs("A puzzle in {clues.room_count} rooms", recipe, blocks, stacked, least_scale)
+  layout.svgs("A puzzle in {clues.room_count} rooms", recipe, blocks)
 }
-
-fn stacked(blocks: [Block]) -> Block { page.stacked(blocks, width, gap) }
 
 fn instructions_block(room_count: Size) -> Block {
   var parts = List<Html>(), y = 0.0
@@ -36,10 +35,10 @@ fn instructions_block(room_count: Size) -> Block {
   lines = wrapping.at_spaces(instructions, letters_per_line, word => F64(word.size))
   for line in lines + [write_in_tip] {
     y += 21.0
-    parts.push(at(vec2(width / 2.0, y), label(line, 15.0)))
+    parts.push(at(vec2(column_width / 2.0, y), label(line, 15.0)))
   }
 
-  Block { drawing: Html.join(parts), width, height: y + 16.0 }
+  Block { drawing: Html.join(parts), width: column_width, height: y + 16.0 }
 }
 
 fn diary_block(guest: Str, diary: Diary) -> Block {
@@ -48,18 +47,22 @@ fn diary_block(guest: Str, diary: Diary) -> Block {
     at(vec2(name_width, 0.0), strip.draw(diary, steps_per_line, write_in)),
   ]
 
-  Block { drawing: Html.join(parts), width, height: strip.height(diary, steps_per_line) }
+  Block {
+    drawing: Html.join(parts),
+    width: column_width,
+    height: strip.height(diary, steps_per_line),
+  }
 }
 
 fn map_block(rooms: Ring) -> Block {
   reach = rooms.radius() + room_radius + 12.0
   height = 2.0 * reach + 16.0
   parts = [
-    at(vec2(width / 2.0, reach), blank_map(rooms)),
-    at(vec2(width / 2.0, height), label(wording.numbering_tip, 14.0)),
+    at(vec2(column_width / 2.0, reach), blank_map(rooms)),
+    at(vec2(column_width / 2.0, height), label(wording.numbering_tip, 14.0)),
   ]
 
-  Block { drawing: Html.join(parts), width, height }
+  Block { drawing: Html.join(parts), width: column_width, height }
 }
 
 // A long name, such as "Guest 17", is made smaller so that it fits its column even in a wide font.

@@ -3,11 +3,10 @@ import markup
 import vectors { vec2 }
 import ./art { at, label }
 import ./explanation
-import ./page { Block }
+import ./page { Block, Layout, column_width }
 import ./puzzle { Recipe }
 import ./solution { Move }
 
-const width = 760.0
 const gap = 8.0
 const heading_height = 24.0
 const line_height = 19.0
@@ -18,13 +17,13 @@ const least_scale = 0.91
 const least_size = 9.05 * page.units_per_point
 const text_size = least_size / least_scale
 
+const layout = Layout { arrange: page.stacked(_, gap), least_scale, imprint_size: least_size }
+
 // Returns an SVG file for each page.
 pub fn svgs(moves: [Move], recipe: Recipe) -> List<Text> {
   blocks = [legend_block(moves)] + moves.map(move_block)
-  page.svgs("The solution", recipe, blocks, stacked, least_scale, imprint_size: least_size)
+  layout.svgs("The solution", recipe, blocks)
 }
-
-fn stacked(blocks: [Block]) -> Block { page.stacked(blocks, width, gap) }
 
 fn legend_block(moves: [Move]) -> Block {
   parts = [
@@ -33,7 +32,7 @@ fn legend_block(moves: [Move]) -> Block {
   ]
 
   height = heading_height + F64(explanation.legend.size) * line_height + gap
-  Block { drawing: Html.join(parts), width, height }
+  Block { drawing: Html.join(parts), width: column_width, height }
 }
 
 fn move_block(move: Move) -> Block {
@@ -41,7 +40,7 @@ fn move_block(move: Move) -> Block {
   drawing: Html = """
     <g font-weight="bold">{lines([explanation.move_line(move)])}</g>{at(vec2(0.0, line_height), lines(reasons))}
     """
-  Block { drawing, width, height: F64(1 + reasons.size) * line_height }
+  Block { drawing, width: column_width, height: F64(1 + reasons.size) * line_height }
 }
 
 // SVG drops the spaces at the start of a line, so an indented line is moved to the right instead.
