@@ -49,7 +49,7 @@ fn main() -> u8 {
   }
 
   var text = plain_text.sheet(made.clues(), recipe)
-  if options.answer { text += "\n" + plain_text.key(made) }
+  if options.answer { text += "\n" + plain_text.answer(made) }
   if solution is some(moves) { text += "\n" + plain_text.solution(moves) }
   io.with_stdout(add => add(text)) catch e { return io.report(1, "hotel: output was lost: {e}") }
 

@@ -19,15 +19,15 @@ pub fn sheet(clues: Clues, recipe: Recipe) -> Text {
   text + "\n{map_table(blanks)}\n{paragraph(wording.numbering_tip)}\n{wording.imprint(recipe)}\n"
 }
 
-pub fn key(puzzle: Puzzle) -> Text {
-  answer = puzzle.answer
-  rows: List<List<Text>> = List.filled_by(answer.rooms.size, at => {
-    room = answer.rooms[at]
+pub fn answer(puzzle: Puzzle) -> Text {
+  map = puzzle.answer
+  rows: List<List<Text>> = List.filled_by(map.rooms.size, at => {
+    room = map.rooms[at]
     [room_name(at), room.picture.name, room_name(room.red), room_name(room.blue)]
   })
 
   var text = "Answer\n\n{map_table(rows)}\n"
-  for at, diary in puzzle.diaries { text += route_lines(guest_name(at), answer, diary) }
+  for at, diary in puzzle.diaries { text += route_lines(guest_name(at), map, diary) }
   text
 }
 
@@ -58,9 +58,9 @@ fn diary_lines(guest: Str, diary: Diary) -> Text {
   text + "\n"
 }
 
-fn route_lines(guest: Str, answer: Hotel, diary: Diary) -> Text {
+fn route_lines(guest: Str, map: Hotel, diary: Diary) -> Text {
   name = name_column(guest)
-  name + paragraph(answer.route(diary.doors()).map(room_name).join(" "), indent: name.size)
+  name + paragraph(map.route(diary.doors()).map(room_name).join(" "), indent: name.size)
 }
 
 fn map_table(rows: [List<Text>]) -> Text {

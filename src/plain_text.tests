@@ -53,12 +53,12 @@ test "the sheet has room for more guests and longer walks than have been seen" {
   expect_sheet_shows(Clues { room_count: 3, diaries })
 }
 
-// The key has a title, the map, and each guest's route through it.
-fn expect_key_shows(made: Puzzle) {
+// The answer has a title, the map, and each guest's route through it.
+fn expect_answer_shows(made: Puzzle) {
   rooms = made.answer.rooms
-  text = key(made)
+  text = answer(made)
   expect fits_the_screen(text)
-  [_, map, routes] = blocks(text) else panic("not a key")
+  [_, map, routes] = blocks(text) else panic("not an answer")
   expect rows(map)[1..] == List.filled_by(rooms.size, at => {
     room = rooms[at]
     "{number_of(at)} {room.picture} {number_of(room.red)} {number_of(room.blue)}"
@@ -75,18 +75,18 @@ fn expect_key_shows(made: Puzzle) {
   })
 }
 
-test "at every size, the key shows the answer, and each guest's route through it" {
-  at_every_size((_, made) => expect_key_shows(made))
+test "at every size, the answer shows the map, and each guest's route through it" {
+  at_every_size((_, made) => expect_answer_shows(made))
 }
 
-test "the key shows routes of any length in full" (walks: List<List<Door>>) {
+test "the answer shows routes of any length in full" (walks: List<List<Door>>) {
   enough = diaries_of(ring(), ["rrbrrr", "rbrr", "brr", "bb"])
   made = Puzzle.of(ring(), enough + walks.map(walk => ring().diary(walk)))
     else panic("more diaries can't spoil a puzzle")
 
-  expect_key_shows(made)
+  expect_answer_shows(made)
 }
 
 test "a long route in the answer fits in 80 columns" {
-  expect_key_shows(puzzle.make(Recipe { scale: Scale { rooms: 7, pictures: 2 }, seed: 1295 }))
+  expect_answer_shows(puzzle.make(Recipe { scale: Scale { rooms: 7, pictures: 2 }, seed: 1295 }))
 }

@@ -7,7 +7,7 @@ import ./rules {
 import ./sketch { Exit, Sketch }
 
 // No way of finishing the sketch gives a rival.
-spec fn is_dead_end(sketch: Sketch, answer: Hotel, diaries: [Diary]) -> Bool {
+spec fn leads_to_no_rival(sketch: Sketch, answer: Hotel, diaries: [Diary]) -> Bool {
   every other: Hotel {
     every names: List<Size> {
       if sketch.shows(other, names) { not is_rival(other, answer, diaries) }
@@ -36,9 +36,9 @@ pub fn find_rival(answer: Hotel, diaries: [Diary]) -> Hotel? {
 fn rival_from(sketch: Sketch, answer: Hotel, diaries: [Diary]) -> Hotel? {
   proved require sketch.rooms.size <= answer.rooms.size
   claim if result is some(rival) { is_rival(rival, answer, diaries) }
-  claim if result is none { is_dead_end(sketch, answer, diaries) }
+  claim if result is none { leads_to_no_rival(sketch, answer, diaries) }
 
-  match next_move(sketch, diaries) {
+  match next_action(sketch, diaries) {
     :give_up => none
     :hand_in => {
       found = sketch.finished()
@@ -70,7 +70,7 @@ fn rival_behind(exit: Exit, sketch: Sketch, answer: Hotel, diaries: [Diary]) -> 
   require exit.room < sketch.rooms.size
   proved require sketch.rooms.size <= answer.rooms.size
   claim if result is some(rival) { is_rival(rival, answer, diaries) }
-  claim if result is none { is_dead_end(sketch, answer, diaries) }
+  claim if result is none { leads_to_no_rival(sketch, answer, diaries) }
 
   for room in 0..sketch.rooms.size {
     invariant every other: Hotel {
@@ -116,11 +116,12 @@ fn rival_behind(exit: Exit, sketch: Sketch, answer: Hotel, diaries: [Diary]) -> 
   none
 }
 
-type Move = give_up | hand_in | draw(Exit)
+// What the search does with a sketch.
+type Action = give_up | hand_in | draw(Exit)
 
 // Any undrawn door would do. The one that holds up the most guests, and then the most steps, is the
 // quickest to go wrong.
-fn next_move(sketch: Sketch, diaries: [Diary]) -> Move {
+fn next_action(sketch: Sketch, diaries: [Diary]) -> Action {
   claim if result is :give_up {
     every other: Hotel {
       every names: List<Size> {
