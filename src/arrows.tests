@@ -2,11 +2,11 @@ import random
 import ./hotel { Room }
 import ./puzzle { Recipe }
 import ./ring { room_radius }
-import ./wiring { RoomCount, Scale, wire }
+import ./wiring { RoomCount, HotelSize, wire }
 
-fn wired(scale: Scale, seed: u32) -> Hotel {
+fn wired(size: HotelSize, seed: u32) -> Hotel {
   var rng = random.new(seed)
-  wire(scale, edit rng)
+  wire(size, edit rng)
 }
 
 // `wire` can lead a door of every room into the same one, but seldom does. Here the red doors tour
@@ -56,8 +56,11 @@ fn expect_clear_arrows(hotel: Hotel) {
   }
 }
 
-test "each arrow joins its own two rooms, and keeps clear of the rest" (scale: Scale, seed: u32) {
-  expect_clear_arrows(wired(scale, seed))
+test "each arrow joins its own two rooms, and keeps clear of the rest" (
+  size: HotelSize,
+  seed: u32,
+) {
+  expect_clear_arrows(wired(size, seed))
 }
 
 test "arrows keep clear however many lead to one room" (room_count: RoomCount, seed: u32) {
@@ -65,23 +68,23 @@ test "arrows keep clear however many lead to one room" (room_count: RoomCount, s
 }
 
 test "an arrow from a crowded wall keeps clear of the next room" {
-  expect_clear_arrows(wired(Scale { rooms: 9, pictures: 2 }, 28))
+  expect_clear_arrows(wired(HotelSize { rooms: 9, pictures: 2 }, 28))
 }
 
 test "an arrow into a room with eight ways in keeps clear of that room's doors" {
-  recipe = Recipe { scale: Scale { rooms: 10, pictures: 6 }, seed: 342821 }
+  recipe = Recipe { size: HotelSize { rooms: 10, pictures: 6 }, seed: 342821 }
   expect_clear_arrows(puzzle.make(recipe).answer)
 }
 
-test "no two ends of arrows cover each other" (scale: Scale, seed: u32) {
-  hotel = if each(false, true) { crowded(scale.rooms, seed) } else { wired(scale, seed) }
+test "no two ends of arrows cover each other" (size: HotelSize, seed: u32) {
+  hotel = if each(false, true) { crowded(size.rooms, seed) } else { wired(size, seed) }
   ends = lay_out(hotel).flat_map(arrow => [
     (arrow.point(0.0), arrow.door_scale),
     (arrow.tip, (arrow.tip - arrow.point(1.0)).length() / head_size),
   ])
 
-  for at, (end, size) in ends {
-    expect size > 0.4
-    expect ends[..at].all(((other, _)) => (end - other).length() > 18.0 * size)
+  for at, (end, scale) in ends {
+    expect scale > 0.4
+    expect ends[..at].all(((other, _)) => (end - other).length() > 18.0 * scale)
   }
 }

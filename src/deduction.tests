@@ -1,10 +1,10 @@
 import ./puzzle { Recipe }
 import ./samples { step }
-import ./wiring { Scale }
+import ./wiring { HotelSize }
 
 // The puzzle in README.md.
 fn clues() -> Clues {
-  puzzle.make(Recipe { scale: Scale { rooms: 5, pictures: 3 }, seed: 1 }).clues()
+  puzzle.make(Recipe { size: HotelSize { rooms: 5, pictures: 3 }, seed: 1 }).clues()
 }
 
 fn after_forced_moves(count: Int) -> Sketch {

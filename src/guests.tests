@@ -1,10 +1,10 @@
 import ./model
 import ./samples { diaries_of, ring, thinner }
-import ./wiring { Scale, wire }
+import ./wiring { HotelSize, wire }
 
 test "by trying every map, the diaries are enough and nothing is spare" {
   var rng = random.new(each(0..20))
-  answer = wire(Scale { rooms: 3, pictures: 2 }, edit rng)
+  answer = wire(HotelSize { rooms: 3, pictures: 2 }, edit rng)
   var diaries = gather(answer, edit rng)
   expect not model.has_rival(answer, diaries)
 
@@ -15,7 +15,7 @@ test "by trying every map, the diaries are enough and nothing is spare" {
 
 test "in larger hotels too, nothing is spare" {
   var rng = random.new(each(0..5))
-  answer = wire(Scale { rooms: each(4..=7), pictures: each(2..=3) }, edit rng)
+  answer = wire(HotelSize { rooms: each(4..=7), pictures: each(2..=3) }, edit rng)
   var diaries = gather(answer, edit rng)
   trim(answer, edit diaries)
   expect find_rival(answer, diaries) is none

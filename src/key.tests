@@ -1,10 +1,10 @@
 import ./hotel { Door, Room }
 import ./reading { icons, icons_of }
 import ./samples { longest_diary }
-import ./wiring { Scale }
+import ./wiring { HotelSize }
 
 test "the key has a panel for each diary, which ends with that diary" {
-  recipe = Recipe { scale: Scale { rooms: each(3, 5, 8), pictures: 2 }, seed: each(1, 2, 3) }
+  recipe = Recipe { size: HotelSize { rooms: each(3, 5, 8), pictures: 2 }, seed: each(1, 2, 3) }
   made = puzzle.make(recipe)
   file = svgs(made, recipe).join("")
   panels = file.split_text(`class="panel"`).list()
@@ -17,7 +17,7 @@ test "the key has a panel for each diary, which ends with that diary" {
 
 fn panel_counts(heights: [F64]) -> List<Int> {
   panels = heights.map(height => Block { drawing: "", width: panel_width, height })
-  recipe = Recipe { scale: Scale { rooms: 3, pictures: 2 }, seed: 1 }
+  recipe = Recipe { size: HotelSize { rooms: 3, pictures: 2 }, seed: 1 }
   layout.svgs("", recipe, panels).map(file => Int(file.count(`class="panel"`)))
 }
 
@@ -39,7 +39,7 @@ test "even on a page that's shrunk as far as it may be, names and frames are lar
 }
 
 test "the longest walk fits on a page by itself" {
-  recipe = Recipe { scale: Scale { rooms: 10, pictures: 2 }, seed: 1 }
+  recipe = Recipe { size: HotelSize { rooms: 10, pictures: 2 }, seed: 1 }
   answer = puzzle.make(recipe).answer
   diary = answer.diary(List.filled(longest_diary, Door.red))
   panel = diary_panel("Ada", diary, answer, arrows.lay_out(answer), least_scale)
@@ -52,13 +52,13 @@ test "the names below a diary's pictures are 6 points, however long it is" {
 }
 
 test "walks of up to 14 steps go four to a page" {
-  recipe = Recipe { scale: Scale { rooms: 10, pictures: 2 }, seed: 146 }
+  recipe = Recipe { size: HotelSize { rooms: 10, pictures: 2 }, seed: 146 }
   counts = svgs(puzzle.make(recipe), recipe).map(file => file.count(`class="panel"`))
   expect "{counts}" == "[1, 4, 4, 4]"
 }
 
 test "numbers stay on their arrow if they're 4 points on the page that they're on" {
-  recipe = Recipe { scale: Scale { rooms: 9, pictures: 2 }, seed: 254 }
+  recipe = Recipe { size: HotelSize { rooms: 9, pictures: 2 }, seed: 254 }
   made = puzzle.make(recipe)
   expect not svgs(made, recipe).join("").contains(`class="note"`)
 

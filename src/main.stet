@@ -8,7 +8,7 @@ import ./puzzle { Level, Recipe }
 import ./saving
 import ./solution { Move, solve }
 import ./waiting { with_notice_if_slow }
-import ./wiring { PictureCount, RoomCount, Scale }
+import ./wiring { PictureCount, RoomCount, HotelSize }
 
 // Makes a puzzle: work out a hotel's map from its guests' diaries.
 data Options {
@@ -32,7 +32,7 @@ const random_seeds = 1_000_000
 
 fn Options.recipe(self) -> Recipe {
   Recipe {
-    scale: Scale { rooms: @rooms, pictures: @pictures else min(3, @rooms - 1) },
+    size: HotelSize { rooms: @rooms, pictures: @pictures else min(3, @rooms - 1) },
     seed: @seed else u32(Random.below(random_seeds)),
     lobby: @lobby,
     level: @level,

@@ -1,9 +1,9 @@
 import ./hotel { Door }
 import ./reading { icons_of }
 import ./samples { at_every_size, diaries_of, ring }
-import ./wiring { RoomCount, Scale }
+import ./wiring { RoomCount, HotelSize }
 
-const recipe = Recipe { scale: Scale { rooms: 5, pictures: 3 }, seed: 1 }
+const recipe = Recipe { size: HotelSize { rooms: 5, pictures: 3 }, seed: 1 }
 
 fn blocks(text: Str) -> List<Str> { text.split_text("\n\n").list() }
 
@@ -88,5 +88,5 @@ test "the answer shows routes of any length in full" (walks: List<List<Door>>) {
 }
 
 test "a long route in the answer fits in 80 columns" {
-  expect_answer_shows(puzzle.make(Recipe { scale: Scale { rooms: 7, pictures: 2 }, seed: 1295 }))
+  expect_answer_shows(puzzle.make(Recipe { size: HotelSize { rooms: 7, pictures: 2 }, seed: 1295 }))
 }

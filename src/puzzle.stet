@@ -11,13 +11,13 @@ import ./rules {
   needs_diary, needs_last_step, room_after, same_map_is_transitive, takes_same_doors, uses_door,
   uses_every_door, without_last_step,
 }
-import ./wiring { Scale, wire }
+import ./wiring { HotelSize, wire }
 
 pub type Level = easy | medium | hard
 
 // All that it takes to make the same puzzle again. A level only says how the seed is chosen, which
 // `levels.search` does, so `make` ignores it.
-pub data Recipe { scale: Scale, seed: u32, lobby: Picture? = none, level: Level? = none }
+pub data Recipe { size: HotelSize, seed: u32, lobby: Picture? = none, level: Level? = none }
 
 pub type Puzzle { pub readonly answer: Hotel, pub readonly diaries: List<Diary> }
   // The diaries are true of the answer, and use each of its doors.
@@ -84,7 +84,7 @@ fn Puzzle.with_lobby(self, picture: Picture) -> Puzzle {
 
 // It may not read the clock or anything else outside, so the puzzle depends on the recipe alone.
 pub fn make(recipe: Recipe) -> Puzzle uses nothing {
-  claim result.answer.rooms.size == recipe.scale.rooms
+  claim result.answer.rooms.size == recipe.size.rooms
   claim has_nothing_spare(result.answer, result.diaries)
 
   // The lobby has the chosen picture, and every diary starts with it.
@@ -94,22 +94,22 @@ pub fn make(recipe: Recipe) -> Puzzle uses nothing {
   }
 
   // Only the pictures differ from the seed's usual puzzle, and only if the lobby's has to.
-  claim result.is_like(usual_puzzle(recipe.scale, recipe.seed))
+  claim result.is_like(usual_puzzle(recipe.size, recipe.seed))
   claim if recipe.lobby is none
-      or recipe.lobby == usual_puzzle(recipe.scale, recipe.seed).answer.rooms[0].picture {
-    result == usual_puzzle(recipe.scale, recipe.seed)
+      or recipe.lobby == usual_puzzle(recipe.size, recipe.seed).answer.rooms[0].picture {
+    result == usual_puzzle(recipe.size, recipe.seed)
   }
 
-  usual = usual_puzzle(recipe.scale, recipe.seed)
+  usual = usual_puzzle(recipe.size, recipe.seed)
   if recipe.lobby is some(picture) { usual.with_lobby(picture) } else { usual }
 }
 
-fn usual_puzzle(scale: Scale, seed: u32) -> Puzzle {
-  claim result.answer.rooms.size == scale.rooms
+fn usual_puzzle(size: HotelSize, seed: u32) -> Puzzle {
+  claim result.answer.rooms.size == size.rooms
   claim has_nothing_spare(result.answer, result.diaries)
 
   var rng = random.new(seed)
-  secret = wire(scale, edit rng)
+  secret = wire(size, edit rng)
   var diaries = guests.gather(secret, edit rng)
   guests.trim(secret, edit diaries)
   spec trimmed = diaries

@@ -1,15 +1,15 @@
 import ./model
 import ./samples { at_every_size, diaries_of, hotel_of, ring, thinner }
 
-type SmallScale = Scale where it.rooms <= 7
+type SmallSize = HotelSize where it.rooms <= 7
 
 test "a puzzle's diaries are true, use every door, and meet the rooms in order" (
-  scale: SmallScale,
+  size: SmallSize,
   seed: u32,
 ) {
-  puzzle = make(Recipe { scale, seed })
+  puzzle = make(Recipe { size, seed })
   rooms = puzzle.answer.rooms
-  expect rooms.size == scale.rooms and model.fits(rooms, puzzle.diaries)
+  expect rooms.size == size.rooms and model.fits(rooms, puzzle.diaries)
 
   var used = Set<(Size, Bool)>(), newest = 0
   for diary in puzzle.diaries {
@@ -22,33 +22,33 @@ test "a puzzle's diaries are true, use every door, and meet the rooms in order" 
     }
   }
 
-  expect used.size == 2 * scale.rooms
+  expect used.size == 2 * size.rooms
 }
 
 test "by trying every map, a puzzle of four rooms has one answer" {
-  puzzle = make(Recipe { scale: Scale { rooms: 4, pictures: 2 }, seed: each(1, 2, 3) })
+  puzzle = make(Recipe { size: HotelSize { rooms: 4, pictures: 2 }, seed: each(1, 2, 3) })
   expect not model.has_rival(puzzle.answer, puzzle.diaries)
 }
 
 // The program's own search suggests each other map, and the model judges it.
 test "at every size, another map fits without any one diary or last step" {
-  at_every_size((scale, puzzle) => {
+  at_every_size((size, puzzle) => {
     answer = puzzle.answer
     for fewer in thinner(puzzle.diaries) {
       other = find_rival(answer, fewer) else panic("a clue was spare")
-      expect other.rooms.size <= scale.rooms and model.fits(other.rooms, fewer)
+      expect other.rooms.size <= size.rooms and model.fits(other.rooms, fewer)
       expect not model.fits(other.rooms, puzzle.diaries)
     }
   })
 }
 
 test "at every size, the pictures are shared out evenly" {
-  at_every_size((scale, puzzle) => {
+  at_every_size((size, puzzle) => {
     counts = Picture.all
       .map(picture => puzzle.answer.rooms.count(room => room.picture == picture))
       .filter(count => count > 0)
 
-    expect counts.size == scale.pictures
+    expect counts.size == size.pictures
     expect counts.all(one => counts.all(other => one <= other + 1))
   })
 }
@@ -75,7 +75,7 @@ test "at every size, the diaries are listed shortest first" {
 }
 
 fn pictures_with_lobby(picture: Picture) -> List<Picture> {
-  recipe = Recipe { scale: Scale { rooms: 5, pictures: 3 }, seed: 1, lobby: picture }
+  recipe = Recipe { size: HotelSize { rooms: 5, pictures: 3 }, seed: 1, lobby: picture }
   make(recipe).answer.rooms.map(room => room.picture)
 }
 

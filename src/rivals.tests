@@ -2,7 +2,7 @@ import random
 import ./hotel { Door }
 import ./model
 import ./samples { diaries_of, hotel_of, ring }
-import ./wiring { Scale, wire }
+import ./wiring { HotelSize, wire }
 
 test "diaries that cover the ring well leave no rival" {
   expect find_rival(ring(), diaries_of(ring(), ["rrbrrr", "rbrr", "brr", "bb"])) is none
@@ -35,7 +35,7 @@ test "renaming keeps the lobby, the pictures and the doors" {
 test "finds a rival just when trying every map does" {
   var rng = random.new(1), unique = 0
   for _ in 0..200 {
-    answer = wire(Scale { rooms: 3, pictures: 2 }, edit rng)
+    answer = wire(HotelSize { rooms: 3, pictures: 2 }, edit rng)
     diaries = List.filled_by(4, _ => answer.diary(List.filled_by(5, _ => Door.all[rng.below(2)])))
     found = find_rival(answer, diaries)
     expect (found is not none) == model.has_rival(answer, diaries)

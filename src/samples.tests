@@ -2,7 +2,7 @@
 import ./clashes { GuestStep }
 import ./hotel { Diary, Door, Hotel, Picture, Room }
 import ./puzzle { Puzzle, Recipe, make }
-import ./wiring { Scale }
+import ./wiring { HotelSize }
 
 // A guest strolls through at most 6 doors, and then a shortest
 // walk tells two maps of n rooms apart within 2n - 2 more.
@@ -41,10 +41,10 @@ pub fn thinner(diaries: [Diary]) -> List<List<Diary>> {
 }
 
 // Calls `check` with a puzzle of each size that the program takes.
-pub fn at_every_size(check: fn(Scale, Puzzle)) {
+pub fn at_every_size(check: fn(HotelSize, Puzzle)) {
   rooms = each(3..=10)
   pictures = each(2..=6)
   if pictures >= rooms { return }
-  scale = Scale { rooms, pictures }
-  check(scale, make(Recipe { scale, seed: each(1, 2) }))
+  size = HotelSize { rooms, pictures }
+  check(size, make(Recipe { size, seed: each(1, 2) }))
 }

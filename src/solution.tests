@@ -1,12 +1,12 @@
 import ./hotel { Door }
 import ./puzzle { Recipe }
 import ./samples { at_every_size }
-import ./wiring { Scale }
+import ./wiring { HotelSize }
 
 test "at every size, each door is drawn once, from a room that's drawn, as the answer has it" {
-  at_every_size((scale, made) => {
+  at_every_size((size, made) => {
     moves = solve(made)
-    expect moves.size == 2 * scale.rooms
+    expect moves.size == 2 * size.rooms
     expect Set.of(moves.map(move => (move.exit.room, move.exit.door == Door.red))).size
       == moves.size
 
@@ -36,6 +36,6 @@ test "at every size, a move rejects each other choice in order, unless it's give
 
 test "a puzzle is as hard as its hardest move" {
   (seed, level) = each((u32(2), Level.easy), (1, :medium), (3, :hard))
-  made = puzzle.make(Recipe { scale: Scale { rooms: 5, pictures: 3 }, seed })
+  made = puzzle.make(Recipe { size: HotelSize { rooms: 5, pictures: 3 }, seed })
   expect level_of(solve(made)) == level
 }

@@ -1,7 +1,7 @@
 import ./clashes { GuestStep }
 import ./deduction { Rejection }
 import ./sketch { Exit }
-import ./wiring { Scale }
+import ./wiring { HotelSize }
 
 // Nine rooms and a new one are more choices than any door has, and a map has only 20 doors to
 // force.
@@ -17,7 +17,7 @@ test "the longest move fits on a page with the legend" {
     rejections: List.filled(10, rejection),
   }
 
-  expect svgs([move], Recipe { scale: Scale { rooms: 10, pictures: 2 }, seed: 1 }).size == 1
+  expect svgs([move], Recipe { size: HotelSize { rooms: 10, pictures: 2 }, seed: 1 }).size == 1
 }
 
 test "words print at 9 points, even on a page that's shrunk as far as it may be" {

@@ -4,7 +4,7 @@ import ./arrows
 import ./hotel { Door }
 import ./page
 import ./samples { longest_diary }
-import ./wiring { Scale, wire }
+import ./wiring { HotelSize, wire }
 
 // The longest that a walk can be. It goes round and round, so that one door can have many steps.
 fn circling_walk(edit rng: random.Rng) -> List<Door> {
@@ -36,27 +36,27 @@ fn steps_shown(map: Html) -> List<Int> {
     .filter(step => step < 100)
 }
 
-fn expect_each_step_once(scale: Scale, seed: u32) {
+fn expect_each_step_once(size: HotelSize, seed: u32) {
   var rng = random.new(seed)
-  answer = wire(scale, edit rng)
-  rooms = Ring { room_count: scale.rooms }
+  answer = wire(size, edit rng)
+  rooms = Ring { room_count: size.rooms }
   diary = answer.diary(circling_walk(edit rng))
   map = draw(answer, arrows.lay_out(answer), diary, rooms, most_units_per_point(rooms))
   expect steps_shown(map).sorted() == List.filled_by(longest_diary, index => index + 1)
 }
 
-test "each step of any walk is shown once, on its arrow or in a note" (scale: Scale, seed: u32) {
-  expect_each_step_once(scale, seed)
+test "each step of any walk is shown once, on its arrow or in a note" (size: HotelSize, seed: u32) {
+  expect_each_step_once(size, seed)
 }
 
 test "there's space for 12 steps or more through one door, even if the ring is full of other numbers" {
-  expect_each_step_once(Scale { rooms: 10, pictures: 2 }, each(1870, 3679, 6155, 70565))
+  expect_each_step_once(HotelSize { rooms: 10, pictures: 2 }, each(1870, 3679, 6155, 70565))
 }
 
 // Of 400,000 such walks, none needed notes on over four doors.
-test "a map has space for notes on a walk's eight busiest doors" (scale: Scale, seed: u32) {
+test "a map has space for notes on a walk's eight busiest doors" (size: HotelSize, seed: u32) {
   var rng = random.new(seed)
-  answer = wire(scale, edit rng)
+  answer = wire(size, edit rng)
   diary = answer.diary(circling_walk(edit rng))
   route = answer.route(diary.doors())
   all_arrows = arrows.lay_out(answer)
@@ -64,7 +64,7 @@ test "a map has space for notes on a walk's eight busiest doors" (scale: Scale, 
     .filter(numbered => numbered.is_taken())
     .sorted_by(numbered => -numbered.steps.size)
 
-  rooms = Ring { room_count: scale.rooms }
+  rooms = Ring { room_count: size.rooms }
   drawn = drawn_before_notes(all_arrows, [], rooms)
   placed = notes.lay_out(by_steps.first_items(8), drawn, most_units_per_point(rooms))
   expect placed.size == by_steps.first_items(8).sum(numbered => numbered.steps.size.ceil_div(8))

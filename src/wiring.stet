@@ -7,29 +7,29 @@ pub type RoomCount = Int where 3 <= it <= 10
 pub type PictureCount = Int where 2 <= it <= 6
 
 // With a picture for each room, there would be nothing to work out.
-pub data Scale { rooms: RoomCount, pictures: PictureCount } where pictures < rooms
+pub data HotelSize { rooms: RoomCount, pictures: PictureCount } where pictures < rooms
 
 // Returns a random hotel that's worth mapping.
-pub fn wire(scale: Scale, edit rng: Rng) -> Hotel {
-  claim result.rooms.size == scale.rooms
+pub fn wire(size: HotelSize, edit rng: Rng) -> Hotel {
+  claim result.rooms.size == size.rooms
 
   loop {
-    hotel = any_hotel(scale, edit rng)
+    hotel = any_hotel(size, edit rng)
     if is_lively(hotel) and is_endless(hotel) and has_no_twins(hotel) { return hotel }
   }
 }
 
 // The pictures are shared out evenly, so that as few rooms as possible give themselves away.
-fn any_hotel(scale: Scale, edit rng: Rng) -> Hotel {
-  claim result.rooms.size == scale.rooms
+fn any_hotel(size: HotelSize, edit rng: Rng) -> Hotel {
+  claim result.rooms.size == size.rooms
 
-  chosen = rng.sample(Picture.all, scale.pictures)
-  var pictures = List.filled_by(scale.rooms, room => chosen[room % chosen.size])
+  chosen = rng.sample(Picture.all, size.pictures)
+  var pictures = List.filled_by(size.rooms, room => chosen[room % chosen.size])
   rng.shuffle(edit pictures)
 
   var rooms = List<Room>()
   for picture in pictures {
-    rooms.push(Room { picture, red: rng.below(scale.rooms), blue: rng.below(scale.rooms) })
+    rooms.push(Room { picture, red: rng.below(size.rooms), blue: rng.below(size.rooms) })
   }
 
   Hotel { rooms }

@@ -1,10 +1,10 @@
 import ./samples { hotel_of, ring }
 
-test "a hotel has the rooms and pictures that were asked for" (scale: Scale, seed: u32) {
+test "a hotel has the rooms and pictures that were asked for" (size: HotelSize, seed: u32) {
   var rng = random.new(seed)
-  hotel = wire(scale, edit rng)
-  expect hotel.rooms.size == scale.rooms
-  expect Set.of(hotel.rooms.map(room => room.picture)).size == scale.pictures
+  hotel = wire(size, edit rng)
+  expect hotel.rooms.size == size.rooms
+  expect Set.of(hotel.rooms.map(room => room.picture)).size == size.pictures
 }
 
 test "the ring is worth mapping" {

@@ -26,8 +26,8 @@ pub const numbering_tip = "To match the key, call the first new room in the diar
 
 // Printed on every page, so that a sheet and its key can be matched, or made again.
 pub fn imprint(recipe: Recipe) -> Text {
-  scale = recipe.scale
-  var command = "hotel --rooms {scale.rooms} --pictures {scale.pictures} --seed {recipe.seed}"
+  size = recipe.size
+  var command = "hotel --rooms {size.rooms} --pictures {size.pictures} --seed {recipe.seed}"
   if recipe.lobby is some(picture) { command += lobby_option(picture) }
   if recipe.level is some(level) { command += " --level {level}" }
   command
