@@ -23,12 +23,12 @@ test "the search gives the ordinary puzzle of the first seed that has the level"
 test "the lobby's picture changes neither the seed that's found nor its solution" (
   size: SmallSize,
   seed: u32,
-  lobby: Picture,
+  lobby_picture: Picture,
   level: Level?,
 ) {
   (usual_recipe, usual) = search(Recipe { size, seed, level })
-  (recipe, made) = search(Recipe { size, seed, lobby, level })
-  expect recipe == Recipe { ..usual_recipe, lobby }
-  expect made.answer.rooms[0].picture == lobby
+  (recipe, made) = search(Recipe { size, seed, lobby_picture, level })
+  expect recipe == Recipe { ..usual_recipe, lobby_picture }
+  expect made.answer.rooms[0].picture == lobby_picture
   expect solve(made) == solve(usual)
 }

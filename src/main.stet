@@ -15,16 +15,16 @@ data Options {
   rooms: RoomCount = 5,  // how many rooms, counting the lobby
   // how many pictures: 3 by default, or 2 for 3 rooms
   pictures: PictureCount?,
-  seed: u32?,       // which puzzle to make: a random one by default
-  lobby: Picture?,  // hang this picture in the lobby
-  level: Level?,    // count up from the seed until a puzzle has this level
-  answer: Bool,     // print the answer too
-  solution: Bool,   // show how to solve it, a door at a time
-  out: cli.File?,   // save the sheet, its key and any solution in this folder, as SVG
+  seed: u32?,               // which puzzle to make: a random one by default
+  lobby_picture: Picture?,  // hang this picture in the lobby
+  level: Level?,            // count up from the seed until a puzzle has this level
+  answer: Bool,             // print the answer too
+  solution: Bool,           // show how to solve it, a door at a time
+  out: cli.File?,           // save the sheet, its key and any solution in this folder, as SVG
 } where (pictures else 0) < rooms, "there have to be fewer pictures than rooms"
 
 Options is cli.Cli {
-  lobby as "--lobby PICTURE", level as "--level", out as "-o --out DIR"
+  lobby_picture as "--lobby PICTURE", level as "--level", out as "-o --out DIR"
 }
 
 // A seed that's chosen at random is short enough to read out.
@@ -34,7 +34,7 @@ fn Options.recipe(self) -> Recipe {
   Recipe {
     size: HotelSize { rooms: @rooms, pictures: @pictures else min(3, @rooms - 1) },
     seed: @seed else u32(Random.below(random_seeds)),
-    lobby: @lobby,
+    lobby_picture: @lobby_picture,
     level: @level,
   }
 }

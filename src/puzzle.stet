@@ -17,7 +17,7 @@ pub type Level = easy | medium | hard
 
 // All that it takes to make the same puzzle again. A level only says how the seed is chosen, which
 // `levels.search` does, so `make` ignores it.
-pub data Recipe { size: HotelSize, seed: u32, lobby: Picture? = none, level: Level? = none }
+pub data Recipe { size: HotelSize, seed: u32, lobby_picture: Picture? = none, level: Level? = none }
 
 pub type Puzzle { pub readonly answer: Hotel, pub readonly diaries: List<Diary> }
   // The diaries are true of the answer, and use each of its doors.
@@ -62,7 +62,7 @@ spec fn Puzzle.is_like(self, other: Puzzle) -> Bool {
 // Hangs the picture in the lobby, and in every room that looks like it. Any room that had the
 // picture already gets the lobby's old one. If it kept its own, it would look like the lobby too,
 // and other maps could fit the diaries.
-fn Puzzle.with_lobby(self, picture: Picture) -> Puzzle {
+fn Puzzle.with_lobby_picture(self, picture: Picture) -> Puzzle {
   claim result.is_like(self)
   claim if has_nothing_spare(@answer, @diaries) { has_nothing_spare(result.answer, result.diaries) }
   claim result.answer.rooms[0].picture == picture
@@ -88,20 +88,20 @@ pub fn make(recipe: Recipe) -> Puzzle uses nothing {
   claim has_nothing_spare(result.answer, result.diaries)
 
   // The lobby has the chosen picture, and every diary starts with it.
-  claim if recipe.lobby is some(picture) {
+  claim if recipe.lobby_picture is some(picture) {
     result.answer.rooms[0].picture == picture
       and every diary in result.diaries { diary.lobby_picture == picture }
   }
 
   // Only the pictures differ from the seed's usual puzzle, and only if the lobby's has to.
   claim result.is_like(usual_puzzle(recipe.size, recipe.seed))
-  claim if recipe.lobby is none
-      or recipe.lobby == usual_puzzle(recipe.size, recipe.seed).answer.rooms[0].picture {
+  claim if recipe.lobby_picture is none
+      or recipe.lobby_picture == usual_puzzle(recipe.size, recipe.seed).answer.rooms[0].picture {
     result == usual_puzzle(recipe.size, recipe.seed)
   }
 
   usual = usual_puzzle(recipe.size, recipe.seed)
-  if recipe.lobby is some(picture) { usual.with_lobby(picture) } else { usual }
+  if recipe.lobby_picture is some(picture) { usual.with_lobby_picture(picture) } else { usual }
 }
 
 fn usual_puzzle(size: HotelSize, seed: u32) -> Puzzle {

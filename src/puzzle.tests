@@ -75,7 +75,7 @@ test "at every size, the diaries are listed shortest first" {
 }
 
 fn pictures_with_lobby(picture: Picture) -> List<Picture> {
-  recipe = Recipe { size: HotelSize { rooms: 5, pictures: 3 }, seed: 1, lobby: picture }
+  recipe = Recipe { size: HotelSize { rooms: 5, pictures: 3 }, seed: 1, lobby_picture: picture }
   make(recipe).answer.rooms.map(room => room.picture)
 }
 
@@ -92,7 +92,7 @@ test "rooms that had the chosen picture get the lobby's old one" {
 test "at every size, any picture can hang in the lobby, and the puzzle is still sound" {
   at_every_size((_, usual) => {
     for picture in Picture.all {
-      puzzle = usual.with_lobby(picture)
+      puzzle = usual.with_lobby_picture(picture)
       expect puzzle.answer.rooms[0].picture == picture
       expect model.fits(puzzle.answer.rooms, puzzle.diaries)
       expect Puzzle.of(puzzle.answer, puzzle.diaries) == puzzle

@@ -57,7 +57,7 @@ fn page_files(made: Puzzle, solution: List<Move>?, recipe: Recipe) -> List<PageF
 // A name has all that decides the puzzle, so that one folder can hold many.
 fn file_name(recipe: Recipe, document: Document, page_number: Int) -> Text {
   var name = "hotel-{recipe.size.rooms}-{recipe.size.pictures}-{recipe.seed}"
-  if recipe.lobby is some(picture) { name += "-{picture}" }
+  if recipe.lobby_picture is some(picture) { name += "-{picture}" }
   name += "-{document}"
   if page_number > 1 { name += "-{page_number}" }
   "{name}.svg"

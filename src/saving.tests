@@ -174,12 +174,18 @@ test "an earlier key with the same pictures is replaced" with scenarios {
 }
 
 // There are few sizes and seeds, so that two orders often differ in just one option.
-data Order { is_larger: Bool, is_next_seed: Bool, lobby: Picture?, level: Level?, solution: Bool }
+data Order {
+  is_larger: Bool,
+  is_next_seed: Bool,
+  lobby_picture: Picture?,
+  level: Level?,
+  solution: Bool,
+}
 
 fn Order.command(self) -> Text {
   var command =
     "--rooms {if @is_larger { 5 } else { 4 }} --seed {if @is_next_seed { 2 } else { 1 }}"
-  if @lobby is some(picture) { command += " --lobby {picture}" }
+  if @lobby_picture is some(picture) { command += " --lobby {picture}" }
   if @level is some(level) { command += " --level {level}" }
   if @solution { command += " --solution" }
   "{command} --out club"

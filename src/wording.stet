@@ -28,7 +28,7 @@ pub const numbering_tip = "To match the key, call the first new room in the diar
 pub fn imprint(recipe: Recipe) -> Text {
   size = recipe.size
   var command = "hotel --rooms {size.rooms} --pictures {size.pictures} --seed {recipe.seed}"
-  if recipe.lobby is some(picture) { command += lobby_option(picture) }
+  if recipe.lobby_picture is some(picture) { command += lobby_option(picture) }
   if recipe.level is some(level) { command += " --level {level}" }
   command
 }

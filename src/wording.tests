@@ -11,5 +11,5 @@ test "names are listed as in a sentence" {
 test "the chosen picture, or that there's none, can be read back from any imprint" (
   recipe: Recipe,
 ) {
-  expect lobby_picture_in_imprint(imprint(recipe)) == recipe.lobby
+  expect lobby_picture_in_imprint(imprint(recipe)) == recipe.lobby_picture
 }
