@@ -1,32 +1,13 @@
-// Where an undrawn door could lead, and the reasons that it can't.
-part proofs/choices
-
-import ./clashes { GuestStep, first_disagreement }
+// Where an undrawn door could lead.
+import ./clashes { GuestStep }
 import ./hotel { Diary, Door, Hotel, Picture }
-import ./puzzle { Clues }
-import ./rules { are_names, fits_all, is_true, names_need_rooms, room_after }
+import ./rules { fits_all }
 import ./sketch { Exit, Sketch }
 
 // A guest who's held up at an undrawn door, and the picture that they see behind it.
 pub data Wait { step: GuestStep, exit: Exit, picture: Picture }
 
 pub type Choice = drawn(room: Size) | new
-
-pub type Clash = too_many_rooms | wrong_picture(GuestStep) | disagreement(GuestStep, GuestStep)
-
-// The map fits the diaries, and hasn't too many rooms.
-pub spec fn is_possible(hotel: Hotel, clues: Clues) -> Bool {
-  hotel.rooms.size <= clues.room_count and fits_all(hotel, clues.diaries)
-}
-
-// What the clash says is so on this map.
-pub spec fn Clash.holds(self, hotel: Hotel, clues: Clues) -> Bool {
-  match self {
-    :too_many_rooms => if fits_all(hotel, clues.diaries) { hotel.rooms.size > clues.room_count }
-    :wrong_picture(step) => step.sees_wrong_picture(hotel, clues.diaries)
-    :disagreement(one, other) => one.disagrees_with(other, hotel, clues.diaries)
-  }
-}
 
 // The door isn't drawn yet, and on any map that fits, the picture that was seen is behind it.
 pub spec fn Wait.is_on(self, sketch: Sketch, diaries: [Diary]) -> Bool {
@@ -126,49 +107,4 @@ pub fn Wait.draw(self, choice: Choice, sketch: Sketch) -> Sketch {
     :drawn(room) => sketch.with_door(@exit, room)
     :new => sketch.with_new_room(@exit, @picture)
   }
-}
-
-// Returns the first reason that the sketch can't be right, of those that can be seen at a glance.
-pub fn find_clash(sketch: Sketch, clues: Clues) -> Clash? {
-  // The reason is true however the sketch is finished, and no way of finishing it can be right.
-  claim if result is some(clash) {
-    every hotel: Hotel {
-      every names: List<Size> {
-        if sketch.shows(hotel, names) {
-          clash.holds(hotel, clues) and not is_possible(hotel, clues)
-        }
-      }
-    }
-  }
-
-  if sketch.rooms.size + undrawn_pictures(sketch, clues.diaries).size > clues.room_count {
-    return :too_many_rooms
-  }
-
-  for guest, diary in clues.diaries {
-    if sketch.follow(diary) is :contradicts(number) {
-      return :wrong_picture(GuestStep { guest, number })
-    }
-  }
-
-  (one, other) = try first_disagreement(sketch, clues.diaries)
-  :disagreement(one, other)
-}
-
-// Each of these needs a room of its own.
-fn undrawn_pictures(sketch: Sketch, diaries: [Diary]) -> List<Picture> {
-  claim every hotel: Hotel {
-    every names: List<Size> {
-      if sketch.shows(hotel, names) and fits_all(hotel, diaries) {
-        sketch.rooms.size + result.size <= hotel.rooms.size
-      }
-    }
-  } by {
-    pictures_need_rooms(sketch, result, diaries, hotel, names)
-  }
-
-  Picture.all.filter(picture => {
-    not sketch.rooms.any(room => room.picture == picture)
-      and diaries.any(diary => diary.mentions(picture))
-  })
 }

@@ -1,6 +1,9 @@
 // Sees that a sketch is hopeless before the doors that would show it are drawn.
-import ./hotel { Diary, Hotel }
-import ./rules { fits_all, is_true, picture_after, room_after }
+part proofs/clashes
+
+import ./clues { Clues, is_possible }
+import ./hotel { Diary, Hotel, Picture }
+import ./rules { fits_all, is_true, names_need_rooms, picture_after, room_after }
 import ./sketch { Sketch }
 
 // A step of a guest's diary. Ada's third is guest 0, number 3.
@@ -29,6 +32,62 @@ pub spec fn GuestStep.disagrees_with(
     and room_after(hotel, diaries[@guest].steps, @number)
       == room_after(hotel, diaries[other.guest].steps, other.number)
     and picture_after(diaries[@guest], @number) != picture_after(diaries[other.guest], other.number)
+}
+
+pub type Clash = too_many_rooms | wrong_picture(GuestStep) | disagreement(GuestStep, GuestStep)
+
+// What the clash says is so on this map.
+pub spec fn Clash.holds(self, hotel: Hotel, clues: Clues) -> Bool {
+  match self {
+    :too_many_rooms => if fits_all(hotel, clues.diaries) { hotel.rooms.size > clues.room_count }
+    :wrong_picture(step) => step.sees_wrong_picture(hotel, clues.diaries)
+    :disagreement(one, other) => one.disagrees_with(other, hotel, clues.diaries)
+  }
+}
+
+// Returns the first reason that the sketch can't be right, of those that can be seen at a glance.
+pub fn find_clash(sketch: Sketch, clues: Clues) -> Clash? {
+  // The reason is true however the sketch is finished, and no way of finishing it can be right.
+  claim if result is some(clash) {
+    every hotel: Hotel {
+      every names: List<Size> {
+        if sketch.shows(hotel, names) {
+          clash.holds(hotel, clues) and not is_possible(hotel, clues)
+        }
+      }
+    }
+  }
+
+  if sketch.rooms.size + undrawn_pictures(sketch, clues.diaries).size > clues.room_count {
+    return :too_many_rooms
+  }
+
+  for guest, diary in clues.diaries {
+    if sketch.follow(diary) is :contradicts(number) {
+      return :wrong_picture(GuestStep { guest, number })
+    }
+  }
+
+  (one, other) = try first_disagreement(sketch, clues.diaries)
+  :disagreement(one, other)
+}
+
+// Each of these needs a room of its own.
+fn undrawn_pictures(sketch: Sketch, diaries: [Diary]) -> List<Picture> {
+  claim every hotel: Hotel {
+    every names: List<Size> {
+      if sketch.shows(hotel, names) and fits_all(hotel, diaries) {
+        sketch.rooms.size + result.size <= hotel.rooms.size
+      }
+    }
+  } by {
+    pictures_need_rooms(sketch, result, diaries, hotel, names)
+  }
+
+  Picture.all.filter(picture => {
+    not sketch.rooms.any(room => room.picture == picture)
+      and diaries.any(diary => diary.mentions(picture))
+  })
 }
 
 // Finds two guests who wait at the same undrawn door, and go on to disagree about what's beyond it.

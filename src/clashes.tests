@@ -1,10 +1,10 @@
 import ./samples { diaries_of, hotel_of, ring, step }
 import ./sketch { Exit }
 
+const lobby_red = Exit { room: 0, door: :red }
+
 // Guests go round a red loop for as long as they see suns, and then wait at the blue door.
-fn looped() -> Sketch {
-  Sketch.of_lobby(:sun).with_door(Exit { room: 0, door: :red }, 0)
-}
+fn looped() -> Sketch { Sketch.of_lobby(:sun).with_door(lobby_red, 0) }
 
 test "guests clash if they wait at one door, and then take the same doors to different pictures" {
   expect first_disagreement(looped(), diaries_of(ring(), ["b", "rb"])) == (step(0, 1), step(1, 2))
@@ -23,4 +23,22 @@ test "the first guest who disagrees is named, with their first partner" {
   // The second and third guests disagree too, but the first guest comes before them.
   diaries = diaries_of(hotel, ["br", "bb", "rbb", "rbr", "rbrr"])
   expect first_disagreement(looped(), diaries) == (step(0, 2), step(3, 3))
+}
+
+fn ring_clues(room_count: Size, walks: [Str]) -> Clues {
+  Clues { room_count, diaries: diaries_of(ring(), walks) }
+}
+
+test "each picture that's in a diary and isn't drawn counts as one more room" {
+  two_suns = Sketch.of_lobby(:sun).with_new_room(lobby_red, :sun)
+  expect find_clash(two_suns, ring_clues(2, ["r"])) is none
+  expect find_clash(two_suns, ring_clues(2, ["r", "bb"])) == :too_many_rooms
+  expect find_clash(two_suns, ring_clues(3, ["r", "bb"])) is none
+}
+
+test "too many rooms comes before a wrong picture, and that before a disagreement" {
+  walks = ["b", "rb", "rrrrr", "rr"]
+  expect find_clash(looped(), ring_clues(1, walks)) == :too_many_rooms
+  expect find_clash(looped(), ring_clues(3, walks)) == :wrong_picture(step(2, 2))
+  expect find_clash(looped(), ring_clues(3, walks[..2])) == :disagreement(step(0, 1), step(1, 2))
 }

@@ -1,8 +1,8 @@
 // Works out the next door from the clues and the sketch. It's never told the answer.
-import ./choices { Choice, Clash, Wait, find_clash, is_possible, waits }
-import ./clashes { GuestStep }
+import ./choices { Choice, Wait, waits }
+import ./clashes { Clash, GuestStep, find_clash }
+import ./clues { Clues, is_possible }
 import ./hotel { Hotel }
-import ./puzzle { Clues }
 import ./sketch { Sketch }
 
 // At a dead end, all of one step's choices clash, once the forced moves in `after` are made.

@@ -1,9 +1,10 @@
 // The puzzle, its answer and its solution, as text for a terminal or an e-mail.
 import unicode
 import unicode/wrapping
+import ./clues { Clues }
 import ./explanation
 import ./hotel { Diary, Hotel }
-import ./puzzle { Clues, Puzzle, Recipe }
+import ./puzzle { Puzzle, Recipe }
 import ./solution { Move }
 import ./wording { guest_name, room_name }
 

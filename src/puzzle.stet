@@ -3,6 +3,7 @@
 part proofs/puzzle, proofs/swapping
 
 import random
+import ./clues { Clues }
 import ./guests
 import ./hotel { Diary, Door, Hotel, Picture, Room, lobby }
 import ./rivals { find_rival }
@@ -33,9 +34,6 @@ pub type Puzzle { pub readonly answer: Hotel, pub readonly diaries: List<Diary> 
       is_same_map(@answer, other)
     }
   }
-
-// What a puzzler is told. The puzzle sheet is made from this, so that it isn't handed the answer.
-pub data Clues { room_count: Size, diaries: List<Diary> }
 
 pub fn Puzzle.of(answer: Hotel, diaries: [Diary]) -> Puzzle? {
   if not diaries.all(diary => answer.fits(diary)) { return none }

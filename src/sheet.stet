@@ -3,9 +3,10 @@ import markup
 import vectors { vec2 }
 import unicode/wrapping
 import ./art { at, label }
+import ./clues { Clues }
 import ./hotel { Diary }
 import ./page { Block, Layout, column_width }
-import ./puzzle { Clues, Recipe }
+import ./puzzle { Recipe }
 import ./ring { Ring, room_radius }
 import ./strip
 import ./wording

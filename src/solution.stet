@@ -1,6 +1,7 @@
 // Solves a puzzle a door at a time, as the club does, and says how hard that was.
-import ./choices { Choice, Wait, is_possible, waits }
+import ./choices { Choice, Wait, waits }
 import ./clashes { GuestStep }
+import ./clues { is_possible }
 import ./deduction { Deduction, Rejection, forced, what_if }
 import ./hotel { Door, Hotel, lobby }
 import ./puzzle { Level, Puzzle }

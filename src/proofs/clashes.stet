@@ -1,5 +1,5 @@
 // Why each picture that isn't drawn yet needs a room that isn't either.
-part of choices
+part of clashes
 
 spec fn room_with(picture: Picture, hotel: Hotel) -> Size {
   hotel.rooms.find_where(room => room.picture == picture) else 0
