@@ -10,15 +10,15 @@ import sys
 from concurrent.futures import ThreadPoolExecutor
 
 sys.path.insert(0, str(pathlib.Path(__file__).parent.parent / "test"))
-from club import check_speed, command, run, try_each
+from club import check_speed, command, run_and_check_timing, try_each
 
 PUZZLES = [(*size, seed) for size in [(10, 2), (9, 2), (10, 3)] for seed in range(20_000)]
 
 with ThreadPoolExecutor(os.cpu_count()) as pool:
     list(pool.map(lambda puzzle: try_each([puzzle], check_speed), PUZZLES))
 
-found = run(command(10, 2, 1041) + " --level easy", seconds=120)
+found = run_and_check_timing(command(10, 2, 1041) + " --level easy", seconds=120)
 assert found.endswith(command(10, 2, 2688) + " --level easy\n")
 
-assert run(command(10, 2, 136338), seconds=300).endswith(command(10, 2, 136338) + "\n")
-assert run(command(10, 2, 136300) + " --level easy", seconds=300).endswith(" --level easy\n")
+assert run_and_check_timing(command(10, 2, 136338), seconds=300).endswith(command(10, 2, 136338) + "\n")
+assert run_and_check_timing(command(10, 2, 136300) + " --level easy", seconds=300).endswith(" --level easy\n")

@@ -8,22 +8,31 @@ import time
 # Every number of rooms and of pictures that the program takes.
 SIZES = [(rooms, pictures) for rooms in range(3, 11) for pictures in range(2, min(rooms, 7))]
 
-# Two puzzles of each size. Then, of a thousand seeds at each size, those with the most diaries, the
-# longest diary, the longest sheet, and the most steps through one door. The next two have more
-# guests than there are names for, and eight ways into one room. The last was once far too small.
-SAMPLES = [(*size, seed) for size in SIZES for seed in (1, 2)] + [
-    (10, 2, 926), (10, 2, 244), (10, 2, 740), (10, 3, 703), (4, 2, 27), (10, 2, 6124),
-    (10, 6, 342821), (10, 2, 146)]
-
-# In these, some step numbers don't fit on their arrows, and go in notes.
-SAMPLES += [(9, 3, 908065), (10, 2, 133), (9, 6, 26), (10, 2, 6), (10, 4, 48)]
-
 PICTURES = ["sun", "moon", "tree", "fish", "boat", "bell"]
 
-# One puzzle with each picture in its lobby: it had the moon there, and the sun and the tree in other
-# rooms. The next has all six pictures, and the last has as long a command as any.
-SAMPLES += [(5, 3, 1, f"--lobby {picture}") for picture in PICTURES] + [
-    (10, 6, 1, "--lobby bell"), (10, 4, 4294967207, "--lobby moon --level medium")]
+# The puzzles that most scripts try. Each is its rooms, pictures, seed and any options.
+SAMPLES = [
+    *((*size, seed) for size in SIZES for seed in (1, 2)),
+
+    # The extremes of a thousand seeds at each size.
+    (10, 2, 926),  # the most diaries
+    (10, 2, 244),  # the longest diary
+    (10, 2, 740),  # the longest sheet
+    (10, 3, 703), (4, 2, 27),  # the most steps through one door
+
+    (10, 2, 6124),  # more guests than there are names for
+    (10, 6, 342821),  # eight ways into one room
+    (10, 2, 146),  # pages that were once far too small
+
+    # Some step numbers don't fit on their arrows, and go in notes.
+    (9, 3, 908065), (10, 2, 133), (9, 6, 26), (10, 2, 6), (10, 4, 48),
+
+    # Without --lobby, this has the moon in its lobby, and the sun and the tree in other rooms.
+    *((5, 3, 1, f"--lobby {picture}") for picture in PICTURES),
+
+    (10, 6, 1, "--lobby bell"),  # all six pictures
+    (10, 4, 4294967207, "--lobby moon --level medium"),  # as long a command as any
+]
 
 STILL_WORKING = "hotel: still working; a large hotel with few pictures can take minutes\n"
 
@@ -36,23 +45,28 @@ def arguments(line):
     return [os.environ["PROGRAM"], *line.split()[1:]]
 
 
-def run(line, seconds=None, cpu_seconds=None):
-    """Returns what's printed. Whatever the command, it says that it's still working only if it's slow."""
+def check_notice(line, stderr, seconds_taken):
+    """Whatever the command, it says once that it's still working if it's slow, and never if it's quick."""
+    notices = stderr.count(STILL_WORKING)
+    assert notices <= (1 if seconds_taken >= 5 else 0), f"it said {notices} times that it was still working"
+
+    # A busy disk can hold up a save, after the puzzle is found.
+    assert notices or seconds_taken < 8 or "--out" in line, f"it said nothing for {seconds_taken:.0f} seconds"
+
+
+def run_and_check_timing(line, seconds=None, cpu_seconds=None):
+    """Returns what's printed. The run has to succeed, keep to any limits, and pass `check_notice`."""
     limit = ["sh", "-c", f'ulimit -t {cpu_seconds} && exec "$@"', "sh"] if cpu_seconds else []
     start = time.monotonic()
     result = subprocess.run(limit + arguments(line), check=True, capture_output=True, text=True, timeout=seconds)
-    taken, notices = time.monotonic() - start, result.stderr.count(STILL_WORKING)
-    assert notices <= (1 if taken >= 5 else 0), f"it said {notices} times that it was still working"
-
-    # A busy disk can hold up a save, after the puzzle is found.
-    assert notices or taken < 8 or "--out" in line, f"it said nothing for {taken:.0f} seconds"
+    check_notice(line, result.stderr, time.monotonic() - start)
     return result.stdout
 
 
 def check_speed(*puzzle):
     """Nobody should have to wait over 45 seconds for one of these puzzles. The scripts run side by
     side, so that counts only the program's own time."""
-    run(command(*puzzle), seconds=300, cpu_seconds=45)
+    run_and_check_timing(command(*puzzle), seconds=300, cpu_seconds=45)
 
 
 def printed_diaries(text):
@@ -77,9 +91,9 @@ def pages(stem):
 def save(rooms, pictures, seed, *options):
     """Returns what's printed with the answer and the solution, and the paths of the sheet's pages,
     the key's and the solution's."""
-    text = run(command(rooms, pictures, seed, *options) + " --answer --solution --out club")
-    lobby = re.findall(r"--lobby (\w+)", " ".join(options))
-    name = "-".join([f"club/hotel-{rooms}-{pictures}-{seed}", *lobby])
+    text = run_and_check_timing(command(rooms, pictures, seed, *options) + " --answer --solution --out club")
+    lobby_picture = re.findall(r"--lobby (\w+)", " ".join(options))
+    name = "-".join([f"club/hotel-{rooms}-{pictures}-{seed}", *lobby_picture])
     return text, pages(f"{name}-sheet"), pages(f"{name}-key"), pages(f"{name}-solution")
 
 

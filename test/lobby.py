@@ -2,7 +2,7 @@
 """Checks that --lobby changes only the pictures and the command, for every picture at every size."""
 import re
 
-from club import PICTURES, SIZES, command, printed_answer, run, try_each
+from club import PICTURES, SIZES, command, printed_answer, run_and_check_timing, try_each
 
 
 def single_spaced(text):
@@ -11,14 +11,15 @@ def single_spaced(text):
 
 
 def check(*puzzle):
-    usual = run(command(*puzzle) + " --answer --solution")
+    usual = run_and_check_timing(command(*puzzle) + " --answer --solution")
     old = printed_answer(usual)[0][1]
     for chosen in PICTURES:
         line = command(*puzzle, f"--lobby {chosen}")
         trade = {old: chosen, chosen: old}
         expected = re.sub(r"\w+", lambda word: trade.get(word[0], word[0]), usual)
         expected = expected.replace(command(*puzzle), line)
-        assert single_spaced(run(f"{line} --answer --solution")) == single_spaced(expected), chosen
+        printed = run_and_check_timing(f"{line} --answer --solution")
+        assert single_spaced(printed) == single_spaced(expected), chosen
 
 
 try_each([(*size, seed) for size in SIZES for seed in range(1, 6)], check)

@@ -8,14 +8,14 @@ import hashlib
 import json
 import pathlib
 
-from club import SIZES, command, printed_answer, printed_diaries, run
+from club import SIZES, command, printed_answer, printed_diaries, run_and_check_timing
 
 # Small seeds, the largest that's chosen at random, and those that a narrower type would change.
 SEEDS = [*range(46), 65_536, 999_999, 2**31, 2**32 - 1]
 
 
 def digest(rooms, pictures):
-    texts = (run(command(rooms, pictures, seed) + " --answer") for seed in SEEDS)
+    texts = (run_and_check_timing(command(rooms, pictures, seed) + " --answer") for seed in SEEDS)
     puzzles = [(printed_diaries(text), printed_answer(text)) for text in texts]
     return hashlib.sha256(json.dumps(puzzles).encode()).hexdigest()[:16]
 

@@ -1,5 +1,8 @@
 #!/usr/bin/env python3
-"""Checks that nothing written in the key, such as a step's number, is under 4 points."""
+"""Checks that no step's number in the key is under 4 points, nor any other words but the doors' letters.
+
+Those may be smaller. paper.py reads a door as one icon, so its letter isn't among the texts.
+"""
 import paper
 from club import SAMPLES, SIZES, save, try_each
 from paper import POINT, only
