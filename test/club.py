@@ -34,6 +34,9 @@ SAMPLES = [
     (10, 4, 4294967207, "--lobby moon --level medium"),  # as long a command as any
 ]
 
+# The tests of speed allow each of their puzzles this many seconds.
+PATIENCE = 45
+
 STILL_WORKING = "hotel: still working; a large hotel with few pictures can take minutes\n"
 
 
@@ -61,12 +64,6 @@ def run_and_check_timing(line, seconds=None, cpu_seconds=None):
     result = subprocess.run(limit + arguments(line), check=True, capture_output=True, text=True, timeout=seconds)
     check_notice(line, result.stderr, time.monotonic() - start)
     return result.stdout
-
-
-def check_speed(*puzzle):
-    """Nobody should have to wait over 45 seconds for one of these puzzles. The scripts run side by
-    side, so that counts only the program's own time."""
-    run_and_check_timing(command(*puzzle), seconds=300, cpu_seconds=45)
 
 
 def printed_diaries(text):
