@@ -1,7 +1,8 @@
 # Map the Endless Hotel
 
-Makes mapping puzzles. Every room of a hotel has a picture, a red door and a blue door, and the
-doors are one-way. From a few guests' diaries, work out the only map that fits:
+This program makes mapping puzzles for a puzzle club. Every room of a hotel has a picture, a red door
+and a blue door, and the doors are one-way. Puzzlers are told how many rooms there are, and work out the
+only map that fits a few guests' diaries. These diaries come from a hotel of five rooms:
 
     Ada      moon -red-> tree -red-> moon -blue-> sun
     Basil    moon -red-> tree -blue-> sun -red-> tree -blue-> sun -blue-> tree
@@ -9,36 +10,38 @@ doors are one-way. From a few guests' diaries, work out the only map that fits:
     Cleo     moon -blue-> tree -blue-> sun -red-> tree -blue-> sun -red-> tree
                   -red-> moon -red-> moon -blue-> tree -red-> tree
 
-That hotel has five rooms. The program wires one up in secret, adds a walk against each rival map
-that it can find, and then trims the diaries and last steps that aren't needed.
+The program wires a hotel up in secret, adds a walk against each rival map that it can find, and then
+trims the diaries and last steps that aren't needed.
 
-## Running it
+## Making and printing a puzzle
+
+From the project's top, these commands build the program and make the puzzle above:
 
     stet build -o out/hotel
+    out/hotel --seed 1 --out club
 
-    out/hotel                                    # print a new puzzle of five rooms
-    out/hotel --seed 1 --answer                  # the puzzle above, and its answer
-    out/hotel --seed 1 --lobby bell              # the same puzzle, with a bell for each moon
-    out/hotel --level easy --solution            # one for beginners, and how to solve it
-    out/hotel --rooms 7 --pictures 2 --out club  # a harder one, also saved as SVG in club/
+The puzzle is printed as text, and saved as two pages in the folder `club`. Hand out the *sheet*,
+`hotel-5-3-1-sheet.svg`, which has the diaries and a blank map. Keep the *key*, `hotel-5-3-1-key.svg`,
+which has the real map and each diary traced over it. A larger puzzle takes more pages, named
+`…-sheet-2.svg` and so on. Every page ends with the command that makes the same puzzle again.
 
-| Option | |
+To print a page, open it in a browser and print it on A4 without changing any setting. It takes one
+sheet, at full size. If your browser has kept other settings, choose A4, no margins, a scale of 100%,
+and no headers or footers. US Letter is shorter than A4, so choose "Fit to paper" there, and the pages
+print at about 94% of the sizes that NOTES.md promises.
+
+## Options
+
+| Option | What it does |
 |-|-|
-| `--rooms N` | 3 to 10, counting the lobby. The default is 5. |
-| `--pictures N` | 2 to 6, and fewer than the rooms. Fewer is harder. The default is 3, or 2 for three rooms. |
-| `--seed N` | Which puzzle to make. The default is a random one. |
-| `--lobby PICTURE` | Hang `sun`, `moon`, `tree`, `fish`, `boat` or `bell` in the lobby, so that every diary starts with it. |
-| `--level easy`, `medium` or `hard` | Count up from the seed, and take the first puzzle of this level. |
-| `--answer` | Print the map and each guest's route too. |
-| `--solution` | Print the level, and how to solve it a door at a time. With `--out`, save that too, as `…-solution.svg`. |
-| `-o`, `--out DIR` | Save `hotel-ROOMS-PICTURES-SEED-sheet.svg` and `…-key.svg` in this folder. With `--lobby`, the picture follows the seed. Later pages are `…-sheet-2.svg`, `…-key-2.svg` and so on. |
-
-The sheet has the diaries and a blank map. The key has the real map, and each diary traced over it.
-Each takes as many pages of A4 as it needs, and every page ends with the command that makes the same
-puzzle again. Printed at full size, the sheet's picture frames are at least 9 mm wide. The key's are
-at least 4 mm, or 8 mm on the real map of seven rooms or more, and its room names are at least 6 points.
-Its step numbers are at least 4 points, and any that won't fit on their arrow go in a note on that walk's
-map, which names the door. The solution's words are at least 9 points.
+| `--rooms N` | The hotel has 3 to 10 rooms, counting the lobby. The default is 5. |
+| `--pictures N` | It has 2 to 6 pictures, and fewer than its rooms. Fewer is harder. The default is 3, or 2 for three rooms. |
+| `--seed N` | This number, from 0 to 4294967295, chooses the puzzle. The default is a random one. |
+| `--lobby PICTURE` | The lobby gets the `sun`, `moon`, `tree`, `fish`, `boat` or `bell`. |
+| `--level LEVEL` | The puzzle is `easy`, `medium` or `hard`. |
+| `--answer` | The map and each guest's route are printed too. |
+| `--solution` | The puzzle's level is printed too, with how to solve it a door at a time. |
+| `-o`, `--out DIR` | The sheet, the key and any solution are saved in this folder. Their names have the rooms, the pictures, the seed and any `--lobby` picture, as in `hotel-5-3-1-bell-solution.svg`. |
 
 `--lobby` keeps the seed's puzzle and its solution, and changes only the pictures. The chosen picture
 replaces the lobby's old one, wherever that hung. If other rooms had the chosen picture already, they
@@ -49,16 +52,7 @@ suns.
 4294967295 comes 0. The seed that it finds is the same with or without `--lobby`, and goes in the file
 names and the command, so making the puzzle again needs no search.
 
-It exits with 2 for a wrong option, and with 1 if it can't save or print.
-
-## Printing
-
-Open a page in a browser, and print it on A4 without changing any setting. Each page asks for A4 with
-no added margins, so it takes one sheet, at full size. If your browser has kept other settings, choose
-A4, no margins, a scale of 100%, and no headers or footers.
-
-On smaller paper, the pages come out smaller than promised above. That includes US Letter, which is
-shorter than A4: choose "Fit to paper" there, and they print at about 94%.
+The program exits with 2 for a wrong option, and with 1 if it can't save or print.
 
 ## Levels and solutions
 
@@ -86,96 +80,39 @@ line once, and the work goes on. Time spent on saving and printing doesn't count
 
 ## What's proved
 
-Every puzzle is checked before it's printed, and that check is proved to pass only a puzzle where:
+These hold for every puzzle that the program makes. The claims are in src/puzzle.stet, and
+src/rules.stet defines their terms.
 
-- each diary starts in the lobby, and is true of the answer;
-- any map with as many rooms that fits the diaries is the answer, with its rooms renamed;
-- no map with fewer rooms fits;
-- every door is used in at least one diary.
+- Each diary starts in the lobby and is true of the answer, and every door is used. No smaller map fits
+  the diaries, and one of the same size fits only if it's the answer with its rooms renamed. This is
+  checked on every run, and the check is proved to pass no other puzzle.
+- The answer has as many rooms as were asked for. Without any one diary, or its last step, another map
+  would fit that has no more rooms.
+- `--lobby` keeps all of that true, and hangs the chosen picture in the lobby. The doors and the walks
+  don't change, and two rooms look alike just if they did before.
 
-`--lobby` changes the pictures after that check, and is proved to keep all four true.
+These are proved in src/solution.stet, clashes.stet, deduction.stet, levels.stet and paging.stet.
 
-More is proved of every puzzle that's made, and needs no check:
-
-- The answer has as many rooms as were asked for.
-- No diary is spare, and nor is any diary's last step. Without it, another map would fit that has no
-  more rooms than the answer. Steps in the middle of a diary can be spare, and often are.
-- With `--lobby`, the lobby has the chosen picture, and every diary starts with it. The doors and the
-  guests' routes are those of the seed's usual puzzle, and two rooms look alike just if they did there.
-  If the lobby had the picture already, the puzzle is unchanged.
-
-The claims are on `Puzzle` and `make` in src/puzzle.stet, and src/rules.stet defines their terms.
-The compiler also holds `make` to its seed and options: it can't read a clock, a file or the
-system's random numbers.
-
-These are proved of solutions and levels, in src/solution.stet, deduction.stet, choices.stet and
-levels.stet:
-
-- A solution draws every door of the answer once, to the room that it really leads to, and never
-  rejects that choice.
-- Each clash that's found is true, however the map is finished: it would take too many rooms, or the
-  named step sees the wrong picture, or the two named steps enter one room and note different pictures.
-- After a choice that's said to have a dead end, no map can fit the diaries without too many rooms.
-- `--level` counts up to the first seed whose puzzle the program rates at that level, and gives that
-  seed's puzzle, with any `--lobby` picture.
-
-Forced and what-if moves are worked out from the diaries, the number of rooms and the doors drawn so
-far. Only a given move is copied from the answer.
-
-It's only tested that the moves and the rating are those of the club's rules, so an `easy` puzzle isn't
-proved to be easy. It's also only tested that every other choice gets its reason, under the right move
-and room name, that the right rooms are marked `(new)`, and that a dead end names the right steps.
-
-The page breaks are proved too, in src/paging.stet. Each diary, map, walk or move goes on just one
-page, in order. No page is blank or too full, and a page ends only when the next thing won't fit.
-Listing what goes on the pages, measuring what fits, and drawing each page are only tested.
-
-The proofs don't say that a puzzle, a solution or a seed is ever found, and they cover nothing else
-about how those are printed, drawn or saved.
+- A solution draws every door of the answer once, to the right room, and never rejects that choice.
+- Each clash that the solver finds is true. Where it finds a dead end, no map can fit the diaries
+  without too many rooms.
+- `--level` gives the puzzle of the first seed, counting up, that the program rates at that level.
+- The page breaks put each thing on just one page, in order. By the program's own measure of what fits,
+  no page is blank or too full, and a page ends only when the next thing won't fit.
 
 ## What's only tested
 
-- **That the program always arrives at a puzzle.** If one failed the check, it would stop with an
-  error, and print nothing. slow/speeds.py, which is run by hand, times 60,000 puzzles of the hardest
-  sizes, and test/speed.py times the slowest of them. slow/speeds.py also runs the slowest seed that's
-  known, 136338, which takes about 40 seconds.
-- **That a slow run says once that it's still working, and a quick one doesn't.** test/waiting.py watches
-  a slow seed and a slow search, and the other Python scripts check each run that they make.
-- **That a seed keeps its puzzle from one version to the next.** test/seeds.py compares 50 seeds of
-  every size with stored digests. A change that touched only rarer puzzles could get past it.
-- **That the text shows the puzzle that was checked.** It's read back for generated diaries and
-  routes, and for the answer at every size. No line is wider than 80 columns.
-- **That a solution has the moves, reasons and level that the club's rules give, in their order and
-  with the key's names.** test/reasons.py compares 451 solutions, word for word, with those of a slow
-  model in test/pencil.py. test/solve.py reads the same words back from the saved pages, and checks
-  that moves are bold and never split.
-- **That `--level` finds a puzzle, and the command on its pages makes it again,** for every level at
-  every size, in test/levels.py. It tries each `--lobby` too, at the default size.
-- **That `--lobby` changes neither the solution nor the seed that `--level` finds.** src/levels.tests
-  tries generated seeds, up to six rooms. test/lobby.py compares the printed puzzle, answer and solution
-  with and without the option, for every picture at every size.
-- **That the sheet and the key show the puzzle too, and the sheet's map is blank.** test/solve.py
-  reads 81 saved sheets, of every size, page by page, by their shapes and where they lie. It solves
-  each with its own solver, and compares the names, numbers, diaries and arrows with the key and the
-  printed text. It knows the pictures and doors by test/expected/icons.svg, which was checked by eye.
-- **That everything is a quarter of an inch from the paper's edge, and nothing covers a clue or a
-  step number,** in test/layout.py. It estimates how wide words are, since that depends on the
-  reader's fonts.
-- **That pages are large enough, and no paper is wasted.** test/layout.py measures the frames, names
-  and solutions on saved pages, and checks that the next thing wouldn't have fitted. A page is never
-  shrunk past a fixed scale, and the key's sizes are tested at that scale for every number of rooms. A
-  diary too long for a page would stop the program, but a guest takes at most 24 steps, and those fit.
-- **That every step's number is in the key, at 4 points or more.** test/steps.py measures 351 keys, and
-  test/solve.py reads each step's door back from its arrow or its note. A note that found no space would
-  stop the program, so src/trace.tests draws generated 24-step walks, and checks that their maps have
-  space for notes on eight doors. The worst of 400,000 such walks needed them on four.
-- **That a page prints on one sheet of A4, at full size.** Every page that the scripts read has to ask
-  for that. test/printing.py prints six from Chromium, if it's installed, and measures the PDFs. No other
-  browser is tried, and no printer.
-- That the pictures are shared out evenly, and the other rules for wiring in NOTES.md, on two
-  puzzles of every size.
-- That arrows keep clear of other rooms, doors and arrowheads, however many lead to one room.
-- **That saving never replaces a page that has other pictures.** src/main.tests saves generated runs of
-  puzzles in one folder, and tries each picture under its old name.
-- The handling of options and files, including the order that pages are saved in, and what happens
-  when one can't be.
+- The program arrives at a puzzle, a solution and a seed of each level, and says so if it's slow. A
+  puzzle that failed its check would stop the program with an error.
+- A seed keeps its puzzle from one version to the next, and its hotel is wired as NOTES.md says.
+- A solution has the moves and the level that the club's rules give, so an `easy` puzzle isn't proved to
+  be easy. Each reason stands under the right move, and names the right rooms and steps.
+- `--lobby` changes neither the solution nor the seed that `--level` finds.
+- The printed text and the saved pages show the puzzle that was checked, and the sheet's map is blank.
+- Everything fits on its page at the promised size, no paper is wasted, and nothing covers a clue or a
+  step number. The widths of words are estimated, and the doors' letters aren't measured.
+- A page prints on one sheet of A4. This is tried only in Chromium, and with no printer.
+- Options are read, and files are named and saved, as this page and NOTES.md say.
+
+To check a change, run `stet prove --thorough` and then `stet test --thorough --scripts`. The longest
+tests of speed are in slow/speeds.py, which you run by hand.
